@@ -1,0 +1,40 @@
+// The network that a caller gave, once its numbers have been checked.
+
+// An undirected edge between two nodes, which are numbered from 0.
+pub data Edge { a: Int, b: Int, capacity: Int }
+
+// Why a network was refused. An edge is named by its position in the list that was given.
+pub type NetworkError = unknown_node(Size) | negative_capacity(Size) | too_much_capacity(Size)
+
+NetworkError is Shown {
+  fn text(self) -> Text {
+    match self {
+      :unknown_node(edge) => "edge {edge} ends at a node that isn't in the network"
+      :negative_capacity(edge) => "edge {edge} has a negative capacity"
+      :too_much_capacity(node) => "the capacities at node {node} add up to more than an Int holds"
+    }
+  }
+}
+
+pub type Network {
+  pub readonly edges: List<Edge>,
+  // The capacity that would have to fail to cut each node off from all the others.
+  pub readonly degrees: List<Int>,
+}
+
+// No strength is above a node's degree, so if the degrees fit in an Int, every answer does.
+pub fn Network.new(node_count: Size, edges: [Edge]) -> Network fails NetworkError {
+  var degrees = List.filled(node_count, 0)
+  for at, edge in edges {
+    if not (0 <= edge.a < node_count and 0 <= edge.b < node_count) { fail :unknown_node(at) }
+    if edge.capacity < 0 { fail :negative_capacity(at) }
+    if edge.a == edge.b { continue }
+    for node in [edge.a, edge.b] {
+      degrees[node] = degrees[node].checked_add(edge.capacity) else fail :too_much_capacity(node)
+    }
+  }
+
+  Network { edges: copy edges, degrees }
+}
+
+pub fn Network.node_count(self) -> Size { @degrees.size }
