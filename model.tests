@@ -1,0 +1,43 @@
+// Small networks to test with, and slow answers about them that follow the words of the spec.
+
+import random
+import ./network { Edge }
+
+pub data Sample { node_count: Size, edges: List<Edge> }
+
+pub fn edges_of(triples: [(Int, Int, Int)]) -> List<Edge> {
+  triples.map(((a, b, capacity)) => Edge { a, b, capacity })
+}
+
+// A network of 2 to `most_nodes` nodes. Some are sparse or in pieces and some are dense, and they
+// have ties, loops, parallel edges and edges with no capacity.
+pub fn sample(seed: Int, most_nodes: Int) -> Sample {
+  var rng = random.new(seed), edges = List<Edge>()
+  node_count = rng.between(2, most_nodes)
+  most_capacity = [1, 2, 5, 100, 1 << 50][rng.below(5)]
+  for _ in 0..rng.below(node_count * rng.between(2, 4)) {
+    (a, b) = (rng.below(node_count), rng.below(node_count))
+    edges.push(Edge { a, b, capacity: rng.between(0, most_capacity) })
+  }
+
+  Sample { node_count, edges }
+}
+
+// The capacity of the edges that have just one end on a side.
+pub fn Sample.capacity_leaving(self, is_inside: fn(Int) -> Bool) -> Int {
+  @edges.sum(edge => if is_inside(edge.a) != is_inside(edge.b) { edge.capacity } else { 0 })
+}
+
+// Tries every way to split the nodes with a on one side and b on the other.
+pub fn Sample.strength(self, a: Int, b: Int) -> Int {
+  var least = Int.max_value()
+  for side in 0..1 << @node_count {
+    if has_bit(side, a) and not has_bit(side, b) {
+      least = min(least, @capacity_leaving(node => has_bit(side, node)))
+    }
+  }
+
+  least
+}
+
+fn has_bit(bits: Int, at: Int) -> Bool { (bits >> at) & 1 == 1 }
