@@ -41,3 +41,15 @@ pub fn Sample.strength(self, a: Int, b: Int) -> Int {
 }
 
 fn has_bit(bits: Int, at: Int) -> Bool { (bits >> at) & 1 == 1 }
+
+// Every two different nodes, in both orders.
+pub fn Sample.pairs(self) -> List<(Int, Int)> {
+  var pairs = List<(Int, Int)>()
+  for a in 0..@node_count {
+    for b in 0..@node_count {
+      if a != b { pairs.push((a, b)) }
+    }
+  }
+
+  pairs
+}

@@ -1,8 +1,67 @@
 // Condenses the weakest cuts between all pairs of a network's nodes into one Gomory-Hu tree.
+//
+// The strength between two nodes is the least capacity that has to fail for them to lose touch.
 
 pub module
 
-import ./network
+import ./gusfield
+import ./network { Network }
+import ./tree { Tree }
 
 pub type Edge = network.Edge
 pub type NetworkError = network.NetworkError
+
+// Why a question about two nodes was refused. No cut separates a node from itself.
+pub type PairError = unknown_node(Int) | same_node(Int)
+
+PairError is Shown {
+  fn text(self) -> Text {
+    match self {
+      :unknown_node(node) => "node {node} isn't in the network"
+      :same_node(node) => "node {node} can't be separated from itself"
+    }
+  }
+}
+
+// A link of the tree, with the strength between its ends. They needn't have an edge in the network.
+pub data Link { a: Size, b: Size, strength: Int }
+
+pub type CutTree {
+  network: Network,
+  tree: Tree,
+  // The strength of the link from each node to its parent.
+  strengths: List<Int>,
+}
+
+// Builds the tree for a network whose nodes are 0..node_count. The network may be in pieces, and
+// may have parallel edges and edges from a node to itself.
+pub fn CutTree.new(node_count: Size, edges: [Edge]) -> CutTree fails NetworkError {
+  checked = Network.new(node_count, edges)
+  gusfield.Links { parents, strengths } = take gusfield.find_links(checked)
+  CutTree { network: checked, tree: Tree.new(parents), strengths }
+}
+
+pub fn CutTree.node_count(self) -> Size { @network.node_count() }
+
+// The tree's links, which connect all the nodes. Pieces of the network are joined at strength 0.
+pub fn CutTree.links(self) -> List<Link> {
+  @tree.order.filter(node => @tree.parents[node] != node).map(node => @link_above(node))
+}
+
+// The least capacity that has to fail for a and b to lose touch. It takes time in proportion to
+// their path in the tree.
+pub fn CutTree.strength(self, a: Int, b: Int) -> Int fails PairError {
+  @strengths[@weakest_link(a, b)]
+}
+
+// The node whose link to its parent is the weakest on the path from a to b.
+fn CutTree.weakest_link(self, a: Int, b: Int) -> Size fails PairError {
+  if not 0 <= a < @node_count() { fail :unknown_node(a) }
+  if not 0 <= b < @node_count() { fail :unknown_node(b) }
+  if a == b { fail :same_node(a) }
+  @tree.path(a, b).min_by(node => @strengths[node]) else panic("two nodes have a link between them")
+}
+
+fn CutTree.link_above(self, node: Size) -> Link {
+  Link { a: node, b: @tree.parents[node], strength: @strengths[node] }
+}

@@ -1,0 +1,83 @@
+import graph
+import ./model { Sample, edges_of, sample }
+
+fn tree_of(given: Sample) -> CutTree { CutTree.new(given.node_count, given.edges) }
+
+// Two triangles, 0-1-2 and 3-4-5, with two thin edges between them. Node 6 has no edges.
+fn triangles() -> CutTree {
+  left = edges_of([(0, 1, 10), (1, 2, 10), (2, 0, 10)])
+  right = edges_of([(3, 4, 7), (4, 5, 7), (5, 3, 7)])
+  CutTree.new(7, left + right + edges_of([(0, 3, 1), (4, 1, 2)]))
+}
+
+test "a strength counts every route between the two nodes" {
+  expect triangles().strength(0, 1) == 21
+  expect triangles().strength(4, 5) == 14
+  expect triangles().strength(2, 5) == 3
+  expect triangles().strength(6, 0) == 0
+}
+
+test "a question has to be about two different nodes of the network" {
+  stranger = each(-1, 7, Int.min_value(), Int.max_value())
+  expect triangles().strength(stranger, 0) fails PairError.unknown_node(stranger)
+  expect triangles().strength(0, stranger) fails PairError.unknown_node(stranger)
+  expect triangles().strength(2, 2) fails :same_node(2)
+  expect "{PairError.unknown_node(9)}" == "node 9 isn't in the network"
+  expect "{PairError.same_node(2)}" == "node 2 can't be separated from itself"
+}
+
+test "an invalid network gets no tree" {
+  expect CutTree.new(2, edges_of([(0, 2, 1)])) fails NetworkError.unknown_node(0)
+}
+
+test "a network of no nodes or of one has no links" {
+  expect CutTree.new(0, []).links() == []
+  expect CutTree.new(1, edges_of([(0, 0, 5)])).links() == []
+}
+
+test "a strength can be as large as an Int" {
+  most = Int.max_value()
+  built = CutTree.new(4, edges_of([(0, 1, most - 1), (1, 0, 1), (2, 3, most)]))
+  expect built.strength(0, 1) == most and built.strength(3, 2) == most
+  expect built.strength(1, 2) == 0
+}
+
+test "every strength is the least capacity of any split between the pair" {
+  given = sample(each(0..300), 7)
+  built = tree_of(given)
+  for (a, b) in given.pairs() { expect built.strength(a, b) == given.strength(a, b) }
+}
+
+test "in larger networks, strengths agree with the graph library's flows" {
+  drawn = sample(each(0..60), 60)
+  edges = drawn.edges.map(edge => Edge { ..edge, capacity: edge.capacity % 1000 })
+  built = CutTree.new(drawn.node_count, edges)
+  reference = try graph.Network.undirected(drawn.node_count, edges.map(edge => (edge.a, edge.b)))
+  capacities = edges.map(edge => u32(edge.capacity))
+  for link in built.links() {
+    expect link.strength == reference.max_flow(link.a, link.b, capacities).total
+  }
+}
+
+test "the links form a tree, and a strength is the smallest value on its path" {
+  given = sample(each(0..60), 20)
+  built = tree_of(given)
+  links = built.links()
+  expect links.size == given.node_count - 1
+  for (a, b) in given.pairs() {
+    expect smallest_on_path(links, a, b, none) == built.strength(a, b)
+  }
+}
+
+// Searches the links for a path that doesn't start by going back, and returns its smallest value.
+fn smallest_on_path(links: [Link], from: Int, to: Int, came_from: Int?) -> Int? {
+  if from == to { return Int.max_value() }
+  for link in links {
+    next = if link.a == from { link.b } else if link.b == from { link.a } else { continue }
+    if next != came_from and smallest_on_path(links, next, to, from) is some(rest) {
+      return min(link.strength, rest)
+    }
+  }
+
+  none
+}
