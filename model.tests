@@ -53,3 +53,17 @@ pub fn Sample.pairs(self) -> List<(Int, Int)> {
 
   pairs
 }
+
+// Flags the nodes that can still be reached from one, once some edges have been removed.
+pub fn Sample.reached_without(self, removed: [Size], start: Int) -> List<Bool> {
+  var is_reached = List.filled_by(@node_count, node => node == start)
+  for _ in 0..@node_count {
+    for at, edge in @edges {
+      if (is_reached[edge.a] or is_reached[edge.b]) and not removed.has(at) {
+        (is_reached[edge.a], is_reached[edge.b]) = (true, true)
+      }
+    }
+  }
+
+  is_reached
+}

@@ -38,3 +38,13 @@ pub fn Network.new(node_count: Size, edges: [Edge]) -> Network fails NetworkErro
 }
 
 pub fn Network.node_count(self) -> Size { @degrees.size }
+
+// The positions of the edges that have one end on each side, in ascending order.
+pub fn Network.edges_across(self, side: [Bool]) -> List<Size> {
+  var across = List<Size>()
+  for at, edge in @edges {
+    if side[edge.a] != side[edge.b] { across.push(at) }
+  }
+
+  across
+}

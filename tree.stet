@@ -42,3 +42,10 @@ pub fn Tree.path(self, a: Size, b: Size) -> List<Size> {
   from_b.reverse()
   from_a + from_b
 }
+
+// Flags a node and all that's below it, which is what removing its link would cut off.
+pub fn Tree.subtree(self, top: Size) -> List<Bool> {
+  var is_below = List.filled(@parents.size, false)
+  for node in @order { is_below[node] = node == top or is_below[@parents[node]] }
+  is_below
+}

@@ -18,3 +18,9 @@ test "a path goes up to the nearest common ancestor, and then down" {
   expect example().path(3, 5) == [0, 5]
   expect example().path(4, 4) == []
 }
+
+test "a subtree has a node and its descendants" {
+  expect example().subtree(0) == [true, false, true, false, false, true]
+  expect example().subtree(1) == [false, true, false, false, false, false]
+  expect example().subtree(3) == [true, true, true, true, true, true]
+}

@@ -26,6 +26,16 @@ PairError is Shown {
 // A link of the tree, with the strength between its ends. They needn't have an edge in the network.
 pub data Link { a: Size, b: Size, strength: Int }
 
+// A way to split the network in two.
+pub data Cut {
+  // The total capacity of the edges.
+  strength: Int,
+  // The edges between the two sides, as positions in the list that the tree was built from.
+  edges: List<Size>,
+  // For each node, which side it's on.
+  side: List<Bool>,
+}
+
 pub type CutTree {
   network: Network,
   tree: Tree,
@@ -44,14 +54,25 @@ pub fn CutTree.new(node_count: Size, edges: [Edge]) -> CutTree fails NetworkErro
 pub fn CutTree.node_count(self) -> Size { @network.node_count() }
 
 // The tree's links, which connect all the nodes. Pieces of the network are joined at strength 0.
-pub fn CutTree.links(self) -> List<Link> {
-  @tree.order.filter(node => @tree.parents[node] != node).map(node => @link_above(node))
-}
+pub fn CutTree.links(self) -> List<Link> { @linked_nodes().map(node => @link_above(node)) }
 
 // The least capacity that has to fail for a and b to lose touch. It takes time in proportion to
 // their path in the tree.
 pub fn CutTree.strength(self, a: Int, b: Int) -> Int fails PairError {
   @strengths[@weakest_link(a, b)]
+}
+
+// A weakest cut between a and b, whose `side` is true for a. It takes time in proportion to the
+// size of the network.
+pub fn CutTree.cut(self, a: Int, b: Int) -> Cut fails PairError {
+  var cut = @cut_above(@weakest_link(a, b))
+  if not cut.side[a] { cut.side = cut.side.map(is_inside => not is_inside) }
+  cut
+}
+
+// The weakest cut between any two nodes, or none if the network doesn't have two.
+pub fn CutTree.weakest_cut(self) -> Cut? {
+  @cut_above(try @linked_nodes().min_by(node => @strengths[node]))
 }
 
 // The node whose link to its parent is the weakest on the path from a to b.
@@ -62,6 +83,17 @@ fn CutTree.weakest_link(self, a: Int, b: Int) -> Size fails PairError {
   @tree.path(a, b).min_by(node => @strengths[node]) else panic("two nodes have a link between them")
 }
 
+// Every node but the root.
+fn CutTree.linked_nodes(self) -> List<Size> {
+  @tree.order.filter(node => @tree.parents[node] != node)
+}
+
 fn CutTree.link_above(self, node: Size) -> Link {
   Link { a: node, b: @tree.parents[node], strength: @strengths[node] }
+}
+
+// The cut that a node's link to its parent stands for.
+fn CutTree.cut_above(self, node: Size) -> Cut {
+  side = @tree.subtree(node)
+  Cut { strength: @strengths[node], edges: @network.edges_across(side), side }
 }

@@ -81,3 +81,42 @@ fn smallest_on_path(links: [Link], from: Int, to: Int, came_from: Int?) -> Int? 
 
   none
 }
+
+test "a cut names its edges, and has the first node's side flagged" {
+  side: List<Bool> = [false, false, false, true, true, true, false]
+  expect triangles().cut(5, 2) == Cut { strength: 3, edges: [6, 7], side }
+  expect triangles().cut(2, 5).side == side.map(is_inside => not is_inside)
+  expect triangles().cut(2, 2) fails :same_node(2)
+  expect triangles().cut(2, 7) fails PairError.unknown_node(7)
+}
+
+test "a cut has parallel edges and those with no capacity, but no edge from a node to itself" {
+  built = CutTree.new(2, edges_of([(0, 1, 4), (0, 0, 9), (1, 0, 0), (1, 0, 4)]))
+  expect built.cut(0, 1) == Cut { strength: 8, edges: [0, 2, 3], side: [true, false] }
+}
+
+test "removing a cut's edges separates the pair, and their capacities add up to the strength" {
+  given = sample(each(0..100), 12)
+  built = tree_of(given)
+  for (a, b) in given.pairs() {
+    cut = built.cut(a, b)
+    expect not given.reached_without(cut.edges, a)[b]
+    expect cut.side[a] and not cut.side[b]
+    expect cut.strength == built.strength(a, b)
+    expect cut.edges.sum(at => given.edges[at].capacity) == cut.strength
+  }
+}
+
+test "the weakest cut overall is as weak as the weakest pair's, and splits the network" {
+  given = sample(each(0..100), 6)
+  cut = try tree_of(given).weakest_cut()
+  expect given.pairs().map(((a, b)) => given.strength(a, b)).min() == cut.strength
+  expect cut.edges.sum(at => given.edges[at].capacity) == cut.strength
+  expect not given.reached_without(cut.edges, try cut.side.find(true))[try cut.side.find(false)]
+}
+
+test "a network in pieces has a weakest cut of no edges, and a lone node has none at all" {
+  cut = try triangles().weakest_cut()
+  expect cut.strength == 0 and cut.edges == []
+  expect CutTree.new(each(0, 1), []).weakest_cut() is none
+}
