@@ -4,11 +4,13 @@
 
 pub module
 
+import ./groups
 import ./gusfield
 import ./network { Network }
 import ./tree { Tree }
 
 pub type Edge = network.Edge
+pub type Groups = groups.Groups
 pub type NetworkError = network.NetworkError
 
 // Why a question about two nodes was refused. No cut separates a node from itself.
@@ -73,6 +75,20 @@ pub fn CutTree.cut(self, a: Int, b: Int) -> Cut fails PairError {
 // The weakest cut between any two nodes, or none if the network doesn't have two.
 pub fn CutTree.weakest_cut(self) -> Cut? {
   @cut_above(try @linked_nodes().min_by(node => @strengths[node]))
+}
+
+// Divides the nodes so that two share a group exactly when their strength is at least the
+// threshold. It takes time in proportion to the number of nodes.
+pub fn CutTree.groups(self, threshold: Int) -> Groups { groups.by_leader(@leaders(threshold)) }
+
+// For each node, the highest one that it can climb to by links that meet the threshold.
+fn CutTree.leaders(self, threshold: Int) -> List<Size> {
+  var leaders = List.filled_by(@node_count(), node => Size(node))
+  for node in @tree.order {
+    if @strengths[node] >= threshold { leaders[node] = leaders[@tree.parents[node]] }
+  }
+
+  leaders
 }
 
 // The node whose link to its parent is the weakest on the path from a to b.

@@ -120,3 +120,26 @@ test "a network in pieces has a weakest cut of no edges, and a lone node has non
   expect cut.strength == 0 and cut.edges == []
   expect CutTree.new(each(0, 1), []).weakest_cut() is none
 }
+
+test "groups split as the threshold rises, and a strength that equals it is enough" {
+  expect triangles().groups(each(Int.min_value(), 0)).members == [[0, 1, 2, 3, 4, 5, 6]]
+  expect triangles().groups(each(1, 3)).members == [[0, 1, 2, 3, 4, 5], [6]]
+  expect triangles().groups(4).members == [[0, 1, 2], [3, 4, 5], [6]]
+  expect triangles().groups(21).group_of == [0, 0, 1, 2, 3, 4, 5]
+  expect triangles().groups(Int.max_value()).members.size == 7
+  expect CutTree.new(0, []).groups(1).members == []
+}
+
+test "two nodes share a group exactly when their strength meets the threshold" {
+  given = sample(each(0..100), 6)
+  built = tree_of(given)
+  strengths = given.pairs().map(((a, b)) => given.strength(a, b))
+  for threshold in Set.of(strengths + strengths.map(strength => strength + 1)) {
+    found = built.groups(threshold)
+    expect found.members.sum(members => members.size) == given.node_count
+    for at, (a, b) in given.pairs() {
+      expect (found.group_of[a] == found.group_of[b]) == (strengths[at] >= threshold)
+      expect found.members[found.group_of[a]].has(b) == (strengths[at] >= threshold)
+    }
+  }
+}
