@@ -6,11 +6,15 @@ pub module
 
 import ./groups
 import ./gusfield
+import ./hierarchy
 import ./network { Network }
 import ./tree { Tree }
 
 pub type Edge = network.Edge
 pub type Groups = groups.Groups
+pub type Hierarchy = hierarchy.Hierarchy
+pub type Link = hierarchy.Link
+pub type NestedGroup = hierarchy.NestedGroup
 pub type NetworkError = network.NetworkError
 
 // Why a question about two nodes was refused. No cut separates a node from itself.
@@ -24,9 +28,6 @@ PairError is Shown {
     }
   }
 }
-
-// A link of the tree, with the strength between its ends. They needn't have an edge in the network.
-pub data Link { a: Size, b: Size, strength: Int }
 
 // A way to split the network in two.
 pub data Cut {
@@ -80,6 +81,9 @@ pub fn CutTree.weakest_cut(self) -> Cut? {
 // Divides the nodes so that two share a group exactly when their strength is at least the
 // threshold. It takes time in proportion to the number of nodes.
 pub fn CutTree.groups(self, threshold: Int) -> Groups { groups.by_leader(@leaders(threshold)) }
+
+// Every group of two or more nodes that any threshold gives, and how they nest.
+pub fn CutTree.hierarchy(self) -> Hierarchy { hierarchy.of_links(@node_count(), @links()) }
 
 // For each node, the highest one that it can climb to by links that meet the threshold.
 fn CutTree.leaders(self, threshold: Int) -> List<Size> {

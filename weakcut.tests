@@ -143,3 +143,45 @@ test "two nodes share a group exactly when their strength meets the threshold" {
     }
   }
 }
+
+test "the hierarchy has each group once, inside the one that it splits from" {
+  nested = triangles().hierarchy()
+  expect nested.groups == [
+    NestedGroup { strength: 0, parent: none, subgroups: [1], lone_nodes: [6] },
+    NestedGroup { strength: 3, parent: 0, subgroups: [2, 4] },
+    NestedGroup { strength: 14, parent: 1, subgroups: [3], lone_nodes: [5] },
+    NestedGroup { strength: 15, parent: 2, lone_nodes: [3, 4] },
+    NestedGroup { strength: 20, parent: 1, subgroups: [5], lone_nodes: [2] },
+    NestedGroup { strength: 21, parent: 4, lone_nodes: [0, 1] },
+  ]
+
+  expect nested.members(4) == [0, 1, 2]
+  expect CutTree.new(each(0, 1), []).hierarchy().groups == []
+}
+
+test "at any threshold, the hierarchy has the same groups as asking for that threshold" {
+  built = tree_of(sample(each(0..100), 25))
+  nested = built.hierarchy()
+  strengths = built.links().map(link => link.strength)
+  for threshold in Set.of(strengths + strengths.map(strength => strength + 1)) {
+    var found = List<List<Size>>()
+    for at, group in nested.groups {
+      has_split_off = group.parent.map(outer => nested.groups[outer].strength < threshold) else true
+      if has_split_off and threshold <= group.strength { found.push(nested.members(at)) }
+    }
+
+    expect found.sorted() == built.groups(threshold).members.filter(members => members.size > 1)
+  }
+}
+
+test "a subgroup is stronger than its parent, and the groups are in order of strength" {
+  nested = tree_of(sample(each(0..100), 25)).hierarchy().groups
+  expect nested.map(group => group.strength).is_sorted()
+  for at, group in nested {
+    expect (group.parent is none) == (at == 0)
+    expect group.subgroups.size + group.lone_nodes.size >= 2
+    if group.parent is some(outer) {
+      expect nested[outer].subgroups.has(at) and nested[outer].strength < group.strength
+    }
+  }
+}
