@@ -1,0 +1,60 @@
+// A program that uses the package. It finds the weak spots of a small backbone network.
+import ../weakcut { Cut, CutTree, Edge, Hierarchy }
+
+// The package numbers its nodes, so a site's number is its position in this table.
+table Site  | title: Str {
+  london    | "London"
+  paris     | "Paris"
+  amsterdam | "Amsterdam"
+  frankfurt | "Frankfurt"
+  new_york  | "New York"
+  ashburn   | "Ashburn"
+  chicago   | "Chicago"
+  reykjavik | "Reykjavik"
+}
+
+const cables: List<Edge> = [
+  cable(:london, :paris, 400),
+  cable(:london, :amsterdam, 400),
+  cable(:paris, :frankfurt, 400),
+  cable(:amsterdam, :frankfurt, 800),
+  cable(:new_york, :ashburn, 800),
+  cable(:new_york, :chicago, 200),
+  cable(:ashburn, :chicago, 200),
+  cable(:london, :new_york, 100),
+  cable(:paris, :ashburn, 60),
+  cable(:reykjavik, :london, 20),
+  cable(:reykjavik, :new_york, 10),
+]
+
+fn cable(a: Site, b: Site, gigabits: Int) -> Edge {
+  Edge { a: Int(a), b: Int(b), capacity: gigabits }
+}
+
+fn title(node: Int) -> Str { Site.all[node].title }
+
+fn titles(nodes: [Size]) -> Text { nodes.map(node => title(node)).join(", ") }
+
+fn print_cut(heading: Str, cut: Cut) {
+  Console.print("{heading}: {cut.strength} Gb/s")
+  for at in cut.edges {
+    Console.print("  {title(cables[at].a)} to {title(cables[at].b)}, {cables[at].capacity}")
+  }
+}
+
+fn print_group(nested: Hierarchy, at: Size, indent: Str) {
+  Console.print("{indent}{nested.groups[at].strength} Gb/s: {titles(nested.members(at))}")
+  for subgroup in nested.groups[at].subgroups { print_group(nested, subgroup, "{indent}  ") }
+}
+
+fn main() {
+  tree = CutTree.new(Site.all.size, cables)
+  print_cut("Between Frankfurt and Chicago", tree.cut(Int(Site.frankfurt), Int(Site.chicago)))
+  if tree.weakest_cut() is some(cut) { print_cut("The weakest cut overall", cut) }
+
+  Console.print("Groups that stay in touch unless 500 Gb/s or more fails:")
+  for members in tree.groups(500).members { Console.print("  {titles(members)}") }
+
+  Console.print("What it takes to split each group:")
+  print_group(tree.hierarchy(), 0, "  ")
+}
