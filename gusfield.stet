@@ -11,21 +11,35 @@ import ./search { Search }
 pub data Links { parents: List<Size>, strengths: List<Int> }
 
 pub fn find_links(network: Network) -> Links {
-  node_count = network.node_count()
+  // Taking the best connected nodes first gives each later flow many sinks (see `is_tied`).
+  var order = List.filled_by(network.node_count(), node => Size(node))
+  order.sort_by_int(node => -network.degrees[node])
+  root = order.first() else return Links { parents: [], strengths: [] }
   var links = Links {
-    parents: List.filled(node_count, Size(0)),
-    strengths: List.filled(node_count, 0),
+    parents: List.filled(order.size, root),
+    strengths: List.filled(order.size, 0),
   }
 
   var search = Search.new(network), flow = Flow.new(network)
-  for node in 1..node_count {
+  for node in order[1..] {
     parent = links.parents[node]
+    degree = network.degrees[node]
     flow.restart(node)
-    search.maximize(edit flow, other => other == parent)
+    search.maximize(edit flow, other => other != node and links.is_tied(other, parent, degree))
     links.split(node, flow.value, search)
   }
 
   links
+}
+
+// Whether it's known already that no cut below this strength separates a from b.
+//
+// No flow exceeds its source's degree, so a node that's tied that strongly to the sink can be a
+// sink too. Most flows then end a few edges from their source, and don't have to cross the network.
+fn Links.is_tied(self, a: Size, b: Size, strength: Int) -> Bool {
+  a == b
+    or (@parents[a] == b and @strengths[a] >= strength)
+    or (@parents[b] == a and @strengths[b] >= strength)
 }
 
 // Records a weakest cut between a node and its parent. The search has reached the node's side.
