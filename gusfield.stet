@@ -25,8 +25,12 @@ pub fn find_links(network: Network) -> Links {
     parent = links.parents[node]
     degree = network.degrees[node]
     flow.restart(node)
-    search.maximize(edit flow, other => other != node and links.is_tied(other, parent, degree))
-    links.split(node, flow.value, search)
+    side = search.maximize(
+      edit flow,
+      parent,
+      other => other != node and links.is_tied(other, parent, degree),
+    )
+    links.split(node, flow.value, side)
   }
 
   links
@@ -42,17 +46,17 @@ fn Links.is_tied(self, a: Size, b: Size, strength: Int) -> Bool {
     or (@parents[b] == a and @strengths[b] >= strength)
 }
 
-// Records a weakest cut between a node and its parent. The search has reached the node's side.
-fn Links.split(edit self, node: Size, strength: Int, search: Search) {
+// Records a weakest cut between a node and its parent. `side` has the nodes on the node's side.
+fn Links.split(edit self, node: Size, strength: Int, side: [Size]) {
   parent = @parents[node]
   @strengths[node] = strength
-  for other in search.reached {
+  for other in side {
     if other != node and @parents[other] == parent { @parents[other] = node }
   }
 
   // The parent's own link may lead to the node's side too, and then the two change places.
   grandparent = @parents[parent]
-  if search.has_reached(grandparent) {
+  if side.has(grandparent) {
     (@parents[node], @strengths[node]) = (grandparent, @strengths[parent])
     (@parents[parent], @strengths[parent]) = (node, strength)
   }

@@ -7,14 +7,27 @@ import ./network { Network }
 // An edge, as seen from one of its ends. `direction` is 1 from its node a, and -1 from its node b.
 type Arc { to: Size, edge: Size, capacity: Int, direction: Int }
 
-const unreached = -1
+// A breadth-first search from one end of the flow.
+type Front {
+  // This is 1 for the search from the source, and -1 for the one that goes backward from the sink.
+  sign: Int,
+  // The nodes that it has reached, nearest first. It has followed the arcs of those before `next`.
+  nodes: List<Size> = [],
+  next: Size = 0,
+  // How many arcs those nodes have, which is its work so far and that of its next step.
+  arc_count: Size = 0,
+}
+
+const from_source = 0
+const from_sink = 1
+const unreached = 0
 
 pub type Search {
   // The arcs out of a node are arcs[starts[node]..starts[node + 1]].
   arcs: List<Arc>,
   starts: List<Size>,
-  // The nodes that the latest pass reached, nearest first, and each node's distance in arcs.
-  pub readonly reached: List<Size>,
+  fronts: [Front; 2],
+  // Levels count up from 1 at the source, and down from -1 at the sink.
   levels: List<Int>,
   // For each node that was reached, its first arc that may still lead to a sink.
   next_arcs: List<Size>,
@@ -37,44 +50,87 @@ pub fn Search.new(network: Network) -> Search {
   Search {
     arcs,
     starts,
-    reached: [],
+    fronts: [Front { sign: 1 }, Front { sign: -1 }],
     levels: List.filled(network.node_count(), unreached),
     next_arcs: List.filled(network.node_count(), Size(0)),
   }
 }
 
-// Adds to the flow until no more can reach a sink. The nodes that are then reached are the source's
-// side of a weakest cut between it and the sinks. The source mustn't be a sink.
-pub fn Search.maximize(edit self, edit flow: Flow, is_sink: fn(Size) -> Bool) {
-  while @measure_levels(flow, is_sink) { @fill_levels(edit flow, is_sink) }
-}
-
-pub fn Search.has_reached(self, node: Size) -> Bool { @levels[node] != unreached }
-
-// Searches breadth first along the arcs that have room, as far as the nearest sinks, and says
-// whether it found any.
-fn Search.measure_levels(edit self, flow: Flow, is_sink: fn(Size) -> Bool) -> Bool {
-  for node in @reached { @levels[node] = unreached }
-  @reached.clear()
-  @reach(flow.source, 0)
-
-  var at = 0
-  while at < @reached.size {
-    node = @reached[at]
-    if is_sink(node) { return true }
-    for position in @starts[node]..@starts[node + 1] {
-      arc = @arcs[position]
-      if not @has_reached(arc.to) and arc.has_room(flow) { @reach(arc.to, @levels[node] + 1) }
+// Adds to the flow until it's as large as a weakest cut between its source and the sink, and
+// returns the nodes on the source's side of that cut.
+//
+// A path may end at any node that passes `is_sink`. The sink has to pass, and the source mustn't.
+// Another node may only pass if no cut below the source's degree separates it from the sink.
+pub fn Search.maximize(
+  edit self,
+  edit flow: Flow,
+  sink: Size,
+  is_sink: fn(Size) -> Bool,
+) -> List<Size> {
+  loop {
+    for edit front in @fronts {
+      for node in front.nodes { @levels[node] = unreached }
+      front.nodes.clear()
+      (front.next, front.arc_count) = (0, 0)
     }
 
-    at += 1
-  }
+    @reach(from_source, flow.source, 1)
+    @reach(from_sink, sink, -1)
 
-  false
+    // One side of a cut is usually tiny. Taking turns finds it without searching the other side.
+    loop {
+      turn = if @fronts[from_source].arc_count <= @fronts[from_sink].arc_count {
+        from_source
+      } else {
+        from_sink
+      }
+
+      if @fronts[turn].next == @fronts[turn].nodes.size { return @source_side(turn) }
+      if @advance(turn, flow, is_sink) { break }
+    }
+
+    @fill_levels(edit flow, is_sink)
+  }
 }
 
-fn Search.reach(edit self, node: Size, level: Int) {
-  @reached.push(node)
+// A front that has nowhere left to go has reached all of its own side.
+fn Search.source_side(self, stuck: Size) -> List<Size> {
+  if stuck == from_source { return @fronts[from_source].nodes }
+  var side = List<Size>()
+  for node, level in @levels {
+    if level >= 0 { side.push(node) }
+  }
+
+  side
+}
+
+// Takes a front one level further along the arcs that have room, and says whether there's now a
+// path from the source to a sink.
+fn Search.advance(edit self, turn: Size, flow: Flow, is_sink: fn(Size) -> Bool) -> Bool {
+  sign = @fronts[turn].sign
+  level_end = @fronts[turn].nodes.size
+  var has_path = false
+  for at in @fronts[turn].next..level_end {
+    node = @fronts[turn].nodes[at]
+    for position in @starts[node]..@starts[node + 1] {
+      arc = @arcs[position]
+      if @levels[arc.to] * sign > 0 or arc.carried(flow) * sign >= arc.capacity { continue }
+      if @levels[arc.to] == unreached {
+        @reach(turn, arc.to, @levels[node] + sign)
+        if turn == from_source and is_sink(arc.to) { has_path = true }
+      } else {
+        has_path = true  // The two fronts have met.
+      }
+    }
+  }
+
+  @fronts[turn].next = level_end
+  has_path
+}
+
+fn Search.reach(edit self, turn: Size, node: Size, level: Int) {
+  @fronts[turn].nodes.push(node)
+  @fronts[turn].arc_count += @starts[node + 1] - @starts[node]
   @levels[node] = level
   @next_arcs[node] = @starts[node]
 }
@@ -107,12 +163,15 @@ fn Search.fill_levels(edit self, edit flow: Flow, is_sink: fn(Size) -> Bool) {
 fn Search.next_step(edit self, node: Size, flow: Flow) -> Arc? {
   while @next_arcs[node] < @starts[node + 1] {
     arc = @arcs[@next_arcs[node]]
-    if @levels[arc.to] == @levels[node] + 1 and arc.has_room(flow) { return arc }
+    if is_next_level(@levels[node], @levels[arc.to]) and arc.has_room(flow) { return arc }
     @next_arcs[node] += 1
   }
 
   none
 }
+
+// A path climbs the source's levels, crosses to the sink's, and climbs those.
+fn is_next_level(from: Int, to: Int) -> Bool { to == from + 1 or to < 0 < from }
 
 fn Arc.carried(self, flow: Flow) -> Int { flow.carried[@edge] * @direction }
 

@@ -1,6 +1,6 @@
 import ./model { edges_of, sample }
 
-test "a flow is as large as the weakest cut, and what it still reaches is one side of that cut" {
+test "a flow is as large as the weakest cut, and the search returns a side of that cut" {
   given = sample(each(0..200), 7)
   network = Network.new(given.node_count, given.edges)
 
@@ -8,10 +8,10 @@ test "a flow is as large as the weakest cut, and what it still reaches is one si
   var search = Search.new(network), flow = Flow.new(network)
   for source in 1..given.node_count {
     flow.restart(source)
-    search.maximize(edit flow, node => node == 0)
+    side = search.maximize(edit flow, 0, node => node == 0)
     expect flow.value == given.strength(source, 0)
-    expect search.has_reached(source) and not search.has_reached(0)
-    expect given.capacity_leaving(node => search.reached.has(node)) == flow.value
+    expect side.has(source) and not side.has(0)
+    expect given.capacity_leaving(node => side.has(node)) == flow.value
   }
 }
 
@@ -22,13 +22,22 @@ test "flow is turned back along an edge, even one whose room doesn't fit in an I
   detours = edges_of([(0, 4, 2), (4, 5, 2), (5, 2, 2), (1, 6, 2), (6, 7, 2), (7, 3, 2)])
   network = Network.new(8, short + detours)
   var search = Search.new(network), flow = Flow.new(network)
-  search.maximize(edit flow, node => node == 3)
+  _ = search.maximize(edit flow, 3, node => node == 3)
   expect flow.value == 3 and flow.carried[1] == -1
 }
 
-test "a flow can end at several sinks" {
-  network = Network.new(4, edges_of([(0, 1, 2), (0, 2, 9), (2, 3, 4)]))
+test "a flow can end at a node that's tied to the sink" {
+  network = Network.new(5, edges_of([(0, 1, 2), (0, 2, 9), (2, 3, 4), (1, 4, 20), (4, 3, 20)]))
   var search = Search.new(network), flow = Flow.new(network)
-  search.maximize(edit flow, node => node == 1 or node == 3)
-  expect flow.value == 6 and search.reached == [0, 2]
+  side = search.maximize(edit flow, 3, node => node == 1 or node == 3)
+  expect flow.value == 6 and side == [0, 2] and flow.ends == [1, 3]
+}
+
+test "a cut beside the sink is found without searching the rest of the network" {
+  chain = List.filled_by(100, node => (node, node + 1, if node == 0 { 1 } else { 5 }))
+  network = Network.new(101, edges_of(chain))
+  var search = Search.new(network), flow = Flow.new(network)
+  flow.restart(1)
+  expect search.maximize(edit flow, 0, node => node == 0).size == 100
+  expect search.levels.count(level => level != unreached) == 2
 }
