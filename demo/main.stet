@@ -42,6 +42,7 @@ fn print_cut(heading: Str, cut: Cut) {
   }
 }
 
+// allow(may-not-terminate): a subgroup is smaller than its parent, and there are only a few sites.
 fn print_group(nested: Hierarchy, at: Size, indent: Str) {
   Console.print("{indent}{nested.groups[at].strength} Gb/s: {titles(nested.members(at))}")
   for subgroup in nested.groups[at].subgroups { print_group(nested, subgroup, "{indent}  ") }
