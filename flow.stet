@@ -1,7 +1,8 @@
 // A flow out of one node. It can only grow by whole paths that fit their edges' capacities, so
 // whichever search proposes the paths, no cut between the source and their ends is below its value.
 
-import ./network { Network }
+import ./network { Edge, Network }
+import ./splits { capacity_across, separates }
 
 pub type Flow {
   pub readonly network: read Network,
@@ -14,6 +15,11 @@ pub type Flow {
   // Most flows use few edges, so a restart only clears these.
   used: List<Size>,
 }
+  claim fits(@network.edges, @carried)
+  claim every at, amount in @carried { amount == 0 or @used.has(at) }
+  claim every side: List<Bool> {
+    if encloses(side, @source, @ends) { leaving(@network.edges, @carried, side, @source) == @value }
+  }
 
 // An empty flow out of node 0.
 pub fn Flow.new(network: Network) -> Flow {
@@ -28,7 +34,15 @@ pub fn Flow.new(network: Network) -> Flow {
 }
 
 pub fn Flow.restart(edit self, source: Size) {
-  for edge in @used { @carried[edge] = 0 }
+  claim @source == source and identical(@network, old @network)
+
+  for done, edge in @used {
+    invariant @carried.size == old @carried.size
+    invariant every at, amount in @carried { amount == 0 or @used[done..].has(at) }
+
+    @carried[edge] = 0
+  }
+
   @used.clear()
   @ends.clear()
   @source = source
@@ -37,16 +51,98 @@ pub fn Flow.restart(edit self, source: Size) {
 
 // Sends an amount from the source along a path, which is a list of edges' positions.
 pub fn Flow.send(edit self, path: [Size], amount: Int) {
+  claim @source == old @source and identical(@network, old @network)
+
   var node = @source
   for at in path {
+    invariant fits(@network.edges, @carried)
+    invariant every other, carried in @carried { carried == 0 or @used.has(other) }
+    invariant every side: List<Bool> {
+      if encloses(side, @source, @ends) {
+        leaving(@network.edges, @carried, side, @source)
+          == @value + if separates(side, @source, node) { amount } else { 0 }
+      }
+    }
+
+    spec before = @carried
     edge = @network.edges[at]
     if node != edge.a and node != edge.b { panic("a path's edges have to join up") }
     if @carried[at] == 0 { @used.push(at) }
     @carried[at] += if node == edge.a { amount } else { -amount }
     if @carried[at].abs() > edge.capacity { panic("a path has to have room for its amount") }
+    prove every side: List<Bool> {
+      leaving(@network.edges, @carried, side, @source)
+        == leaving(@network.edges, before, side, @source)
+          + outward(edge, @carried[at] - before[at], side, @source)
+    } by {
+      one_edge_changes(@network.edges, before, @carried, at, side, @source)
+    }
+
     node = if node == edge.a { edge.b } else { edge.a }
   }
 
   @ends.push(node)
   @value += amount
+}
+
+// All of a flow has to cross any split that has its source on one side and its ends on the other.
+pub proof fn no_cut_is_below(flow: Flow, side: List<Bool>) {
+  require encloses(side, flow.source, flow.ends)
+  claim capacity_across(flow.network.edges, side) >= flow.value
+
+  leaving_fits(flow.network.edges, flow.carried, side, flow.source)
+}
+
+pub spec fn encloses(side: [Bool], source: Int, ends: [Size]) -> Bool {
+  every end in ends { separates(side, source, end) }
+}
+
+spec fn fits(edges: [Edge], carried: [Int]) -> Bool {
+  carried.size == edges.size and every at, edge in edges { carried[at].abs() <= edge.capacity }
+}
+
+// What an edge takes out of the source's side, which is negative if it brings flow in.
+spec fn outward(edge: Edge, amount: Int, side: [Bool], source: Int) -> Int {
+  if not separates(side, edge.a, edge.b) { return 0 }
+  if separates(side, source, edge.b) { amount } else { -amount }
+}
+
+// What all the edges take out of the source's side.
+spec fn leaving(edges: [Edge], carried: [Int], side: [Bool], source: Int) -> Int {
+  claim if every amount in carried { amount == 0 } { result == 0 }
+
+  if edges.size == 0 or carried.size != edges.size { return 0 }
+  last = edges.size - 1
+  leaving(edges[..last], carried[..last], side, source)
+    + outward(edges[last], carried[last], side, source)
+}
+
+proof fn leaving_fits(edges: [Edge], carried: [Int], side: [Bool], source: Int) {
+  require fits(edges, carried)
+  claim leaving(edges, carried, side, source) <= capacity_across(edges, side)
+
+  last = edges.size - 1
+  if last >= 0 { leaving_fits(edges[..last], carried[..last], side, source) }
+}
+
+proof fn one_edge_changes(
+  edges: [Edge],
+  before: [Int],
+  after: [Int],
+  at: Int,
+  side: [Bool],
+  source: Int,
+) {
+  require before.size == edges.size, after.size == edges.size, 0 <= at < edges.size
+  require every other in 0..edges.size { other == at or after[other] == before[other] }
+  claim leaving(edges, after, side, source)
+    == leaving(edges, before, side, source)
+      + outward(edges[at], after[at] - before[at], side, source)
+
+  last = edges.size - 1
+  if at < last {
+    one_edge_changes(edges[..last], before[..last], after[..last], at, side, source)
+  } else {
+    prove after[..last] == before[..last]
+  }
 }

@@ -21,9 +21,16 @@ pub type Network {
   // The capacity that would have to fail to cut each node off from all the others.
   pub readonly degrees: List<Int>,
 }
+  claim every edge in @edges { is_valid(edge, @degrees.size) }
+
+pub spec fn is_valid(edge: Edge, node_count: Int) -> Bool {
+  0 <= edge.a < node_count and 0 <= edge.b < node_count and edge.capacity >= 0
+}
 
 // No strength is above a node's degree, so if the degrees fit in an Int, every answer does.
 pub fn Network.new(node_count: Size, edges: [Edge]) -> Network fails NetworkError {
+  claim if succeeds { result.edges == edges and result.node_count() == node_count }
+
   var degrees = List.filled(node_count, 0)
   for at, edge in edges {
     if not (0 <= edge.a < node_count and 0 <= edge.b < node_count) { fail :unknown_node(at) }

@@ -1,0 +1,17 @@
+// What the package's claims mean by a cut and a strength. None of this is compiled, and none of it
+// depends on how the tree is built.
+//
+// A split of the network is a flag for each node, which says which side it's on.
+
+import ./network { Edge }
+
+pub spec fn is_inside(side: [Bool], node: Int) -> Bool { 0 <= node < side.size and side[node] }
+
+pub spec fn separates(side: [Bool], a: Int, b: Int) -> Bool {
+  is_inside(side, a) != is_inside(side, b)
+}
+
+// The capacity that has to fail for the two sides to lose touch.
+pub spec fn capacity_across(edges: [Edge], side: [Bool]) -> Int {
+  edges.sum(edge => if separates(side, edge.a, edge.b) { edge.capacity } else { 0 })
+}
