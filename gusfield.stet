@@ -2,26 +2,39 @@
 // starts from a star. Each node in turn is cut from its parent, and takes with it those of the
 // parent's links that lead to its side of the cut.
 
-import ./flow { Flow }
+import ./flow { Flow, encloses, no_cut_is_below }
 import ./network { Network }
 import ./search { Search }
+import ./splits { capacity_across, holds, separates }
 
 // Each node's parent, and the strength of its link to that parent. The root is its own parent, and
 // its strength means nothing.
-pub data Links { parents: List<Size>, strengths: List<Int> }
+pub type Links {
+  pub readonly network: read Network,
+  pub readonly parents: List<Size>,
+  pub readonly strengths: List<Int>,
+}
+  claim @parents.size == @network.node_count() and @strengths.size == @parents.size
+  // No link's strength is ever overstated.
+  claim every node, parent in @parents { holds(@network.edges, node, parent, @strengths[node]) }
 
 pub fn find_links(network: Network) -> Links {
+  claim identical(result.network, network)
+
   // Taking the best connected nodes first gives each later flow many sinks (see `is_tied`).
   var order = List.filled_by(network.node_count(), node => Size(node))
   order.sort_by_int(node => -network.degrees[node])
-  root = order.first() else return Links { parents: [], strengths: [] }
+  root = order.first() else return Links { network, parents: [], strengths: [] }
   var links = Links {
+    network,
     parents: List.filled(order.size, root),
     strengths: List.filled(order.size, 0),
   }
 
   var search = Search.new(network), flow = Flow.new(network)
   for node in order[1..] {
+    invariant identical(links.network, network) and identical(flow.network, network)
+
     parent = links.parents[node]
     degree = network.degrees[node]
     flow.restart(node)
@@ -30,6 +43,18 @@ pub fn find_links(network: Network) -> Links {
       parent,
       other => other != node and links.is_tied(other, parent, degree),
     )
+
+    if not flow.ends.all(end => links.is_tied(end, parent, flow.value)) {
+      panic("a flow has to end at nodes that are tied to its sink")
+    }
+
+    // A split either has all the flow's ends on the parent's side, or cuts one off from the parent.
+    prove every split: List<Bool> {
+      if separates(split, node, parent) { capacity_across(network.edges, split) >= flow.value }
+    } by {
+      if encloses(split, node, flow.ends) { no_cut_is_below(flow, split) }
+    }
+
     links.split(node, flow.value, side)
   }
 
@@ -41,6 +66,8 @@ pub fn find_links(network: Network) -> Links {
 // No flow exceeds its source's degree, so a node that's tied that strongly to the sink can be a
 // sink too. Most flows then end a few edges from their source, and don't have to cross the network.
 fn Links.is_tied(self, a: Size, b: Size, strength: Int) -> Bool {
+  claim if result { holds(@network.edges, a, b, strength) }
+
   a == b
     or (@parents[a] == b and @strengths[a] >= strength)
     or (@parents[b] == a and @strengths[b] >= strength)
@@ -48,16 +75,28 @@ fn Links.is_tied(self, a: Size, b: Size, strength: Int) -> Bool {
 
 // Records a weakest cut between a node and its parent. `side` has the nodes on the node's side.
 fn Links.split(edit self, node: Size, strength: Int, side: [Size]) {
+  proved require node < @parents.size and holds(@network.edges, node, @parents[node], strength)
+  claim identical(@network, old @network)
+
   parent = @parents[node]
   @strengths[node] = strength
   for other in side {
-    if other != node and @parents[other] == parent { @parents[other] = node }
+    if other != node and @parents[other] == parent {
+      confirm_within(@strengths[other], strength)
+      @parents[other] = node
+    }
   }
 
   // The parent's own link may lead to the node's side too, and then the two change places.
   grandparent = @parents[parent]
   if side.has(grandparent) {
+    confirm_within(@strengths[parent], strength)
     (@parents[node], @strengths[node]) = (grandparent, @strengths[parent])
     (@parents[parent], @strengths[parent]) = (node, strength)
   }
+}
+
+// A link that moves across a cut keeps its strength, which is only sound if the cut is as strong.
+fn confirm_within(link_strength: Int, cut_strength: Int) {
+  if link_strength > cut_strength { panic("a cut can't be weaker than a link that it separates") }
 }

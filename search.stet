@@ -67,6 +67,8 @@ pub fn Search.maximize(
   sink: Size,
   is_sink: fn(Size) -> Bool,
 ) -> List<Size> {
+  claim flow.source == old flow.source and identical(flow.network, old flow.network)
+
   loop {
     for edit front in @fronts {
       for node in front.nodes { @levels[node] = unreached }
@@ -137,6 +139,8 @@ fn Search.reach(edit self, turn: Size, node: Size, level: Int) {
 
 // Sends flow along paths that go one level further at each step, until none of them has room.
 fn Search.fill_levels(edit self, edit flow: Flow, is_sink: fn(Size) -> Bool) {
+  claim flow.source == old flow.source and identical(flow.network, old flow.network)
+
   var path = List<Arc>(), edges = List<Size>()
   loop {
     node = path.last()?.to else flow.source

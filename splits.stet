@@ -15,3 +15,10 @@ pub spec fn separates(side: [Bool], a: Int, b: Int) -> Bool {
 pub spec fn capacity_across(edges: [Edge], side: [Bool]) -> Int {
   edges.sum(edge => if separates(side, edge.a, edge.b) { edge.capacity } else { 0 })
 }
+
+// No split that separates a from b has less capacity than this.
+pub spec fn holds(edges: [Edge], a: Int, b: Int, strength: Int) -> Bool {
+  every side: List<Bool> {
+    if separates(side, a, b) { capacity_across(edges, side) >= strength }
+  }
+}

@@ -50,8 +50,8 @@ pub type CutTree {
 // may have parallel edges and edges from a node to itself.
 pub fn CutTree.new(node_count: Size, edges: [Edge]) -> CutTree fails NetworkError {
   checked = Network.new(node_count, edges)
-  gusfield.Links { parents, strengths } = take gusfield.find_links(checked)
-  CutTree { network: checked, tree: Tree.new(parents), strengths }
+  links = gusfield.find_links(checked)
+  CutTree { network: checked, tree: Tree.new(links.parents), strengths: links.strengths }
 }
 
 pub fn CutTree.node_count(self) -> Size { @network.node_count() }
