@@ -1,5 +1,7 @@
 // The shape of a rooted tree. The link between a node and its parent is named by that node.
 
+import ./splits { separates }
+
 pub type Tree {
   // The root is its own parent.
   pub readonly parents: List<Size>,
@@ -7,9 +9,19 @@ pub type Tree {
   pub readonly order: List<Size>,
   pub readonly ranks: List<Size>,
 }
+  where order.size == parents.size,
+    ranks.size == parents.size,
+    every rank, node in order { node < ranks.size and ranks[node] == rank },
+    every node, rank in ranks { rank < order.size and order[rank] == node },
+    every node, parent in parents {
+      parent < ranks.size
+        and if ranks[node] == 0 { parent == node } else { ranks[parent] < ranks[node] }
+    }
 
 // The parents have to form one tree, unless there are none.
 pub fn Tree.new(take parents: List<Size>) -> Tree {
+  claim result.parents == old parents
+
   var children = List.filled(parents.size, List<Size>()), order = List<Size>()
   for node, parent in parents {
     if parent == node { order.push(node) } else { children[parent].push(node) }
@@ -27,8 +39,36 @@ pub fn Tree.new(take parents: List<Size>) -> Tree {
 
 // The links on the way from a to b, in order.
 pub fn Tree.path(self, a: Size, b: Size) -> List<Size> {
+  require a < @parents.size, b < @parents.size
+
+  // It has just the links whose removal would part a from b, once each.
+  claim every link in result { link < @parents.size and @parents[link] != link }
+  claim every link in 0..@parents.size { result.count_of(link) == Int(@parts(link, a, b)) }
+
+  // It leads all the way, so any split between a and b has one of its links across.
+  claim every side: List<Bool> {
+    if separates(side, a, b) { @crosses(result, side) }
+  }
+
   var from_a = List<Size>(), from_b = List<Size>(), above_a = a, above_b = b
   while above_a != above_b {
+    invariant above_a < @parents.size and above_b < @parents.size
+    invariant every link in from_a + from_b { link < @parents.size and @parents[link] != link }
+    invariant every link in 0..@parents.size {
+      from_a.count_of(link) + from_b.count_of(link) + Int(@parts(link, above_a, above_b))
+        == Int(@parts(link, a, b))
+    }
+
+    invariant every side: List<Bool> {
+      if separates(side, a, above_a) { @crosses(from_a, side) }
+    }
+
+    invariant every side: List<Bool> {
+      if separates(side, b, above_b) { @crosses(from_b, side) }
+    }
+
+    decreases @ranks[above_a] + @ranks[above_b]
+
     // The later of two nodes can't be the other's ancestor, so its link is on the path.
     if @ranks[above_a] > @ranks[above_b] {
       from_a.push(above_a)
@@ -45,7 +85,47 @@ pub fn Tree.path(self, a: Size, b: Size) -> List<Size> {
 
 // Flags a node and all that's below it, which is what removing its link would cut off.
 pub fn Tree.subtree(self, top: Size) -> List<Bool> {
-  var is_below = List.filled(@parents.size, false)
-  for node in @order { is_below[node] = node == top or is_below[@parents[node]] }
-  is_below
+  require top < @parents.size
+  claim result == @side_below(top)
+
+  var side = List.filled(@parents.size, false)
+  for done, node in @order {
+    invariant side.size == @parents.size
+    invariant every other, flag in side { flag == (@ranks[other] < done and @is_below(other, top)) }
+
+    side[node] = node == top or side[@parents[node]]
+  }
+
+  side
+}
+
+// Whether a node is `top` or one of its descendants.
+pub spec fn Tree.is_below(self, node: Int, top: Int) -> Bool {
+  claim if result {
+    0 <= node < @parents.size and 0 <= top < @parents.size and @ranks[top] <= @ranks[node]
+  }
+
+  decreases if 0 <= node < @ranks.size { @ranks[node] } else { 0 }
+
+  if not 0 <= node < @parents.size { return false }
+  node == top or (@ranks[node] > 0 and @is_below(@parents[node], top))
+}
+
+// The split that a link stands for.
+pub spec fn Tree.side_below(self, link: Int) -> [Bool] {
+  claim result.size == @parents.size
+  claim every node, flag in result { flag == @is_below(node, link) }
+
+  range_list(0, @parents.size).map(node => @is_below(node, link))
+}
+
+// Whether a link is on the path between a and b.
+pub spec fn Tree.parts(self, link: Int, a: Int, b: Int) -> Bool {
+  @is_below(a, link) != @is_below(b, link)
+}
+
+pub spec fn Tree.crosses(self, links: [Size], side: [Bool]) -> Bool {
+  any link in links {
+    link < @parents.size and separates(side, link, @parents[link])
+  }
 }
