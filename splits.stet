@@ -22,3 +22,8 @@ pub spec fn holds(edges: [Edge], a: Int, b: Int, strength: Int) -> Bool {
     if separates(side, a, b) { capacity_across(edges, side) >= strength }
   }
 }
+
+// This is exactly the least capacity of any split that separates a from b.
+pub spec fn is_strength(edges: [Edge], a: Int, b: Int, strength: Int) -> Bool {
+  holds(edges, a, b, strength) and not holds(edges, a, b, strength + 1)
+}

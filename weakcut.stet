@@ -8,6 +8,7 @@ import ./groups
 import ./gusfield
 import ./hierarchy
 import ./network { Network }
+import ./splits { capacity_across, holds, is_strength, separates }
 import ./tree { Tree }
 
 pub type Edge = network.Edge
@@ -45,13 +46,62 @@ pub type CutTree {
   // The strength of the link from each node to its parent.
   strengths: List<Int>,
 }
+  claim @tree.parents.size == @network.node_count() and @strengths.size == @tree.parents.size
+  // No split between a link's ends is below its strength, and the link's own split is just that.
+  claim every node, parent in @tree.parents {
+    holds(@network.edges, node, parent, @strengths[node])
+  }
+  claim every node, parent in @tree.parents {
+    parent == node or capacity_across(@network.edges, @tree.side_below(node)) == @strengths[node]
+  }
 
 // Builds the tree for a network whose nodes are 0..node_count. The network may be in pieces, and
 // may have parallel edges and edges from a node to itself.
 pub fn CutTree.new(node_count: Size, edges: [Edge]) -> CutTree fails NetworkError {
+  claim if succeeds {
+    result.network.edges == edges and result.node_count() == node_count
+  }
+
   checked = Network.new(node_count, edges)
   links = gusfield.find_links(checked)
-  CutTree { network: checked, tree: Tree.new(links.parents), strengths: links.strengths }
+  shape = Tree.new(links.parents)
+  if cut_capacities(checked, shape) != links.strengths {
+    panic("each link's strength has to be the capacity of its cut")
+  }
+
+  CutTree { network: checked, tree: shape, strengths: links.strengths }
+}
+
+// The capacity of each link's cut. An edge is in the cuts of the links on the path between its
+// ends.
+fn cut_capacities(checked: Network, shape: Tree) -> List<Int> {
+  require shape.parents.size == checked.node_count()
+  claim result.size == shape.parents.size
+  claim every link, capacity in result {
+    capacity == capacity_across(checked.edges, shape.side_below(link))
+  }
+
+  var capacities = List.filled(shape.parents.size, 0)
+  for at, edge in checked.edges {
+    invariant capacities.size == shape.parents.size
+    invariant every link, capacity in capacities {
+      capacity == capacity_across(checked.edges[..at], shape.side_below(link))
+    }
+
+    if edge.capacity == 0 { continue }
+    spec before = capacities
+    path = shape.path(edge.a, edge.b)
+    for done, link in path {
+      invariant capacities.size == shape.parents.size
+      invariant every other, capacity in capacities {
+        capacity == before[other] + path[..done].count_of(other) * edge.capacity
+      }
+
+      capacities[link] += edge.capacity
+    }
+  }
+
+  capacities
 }
 
 pub fn CutTree.node_count(self) -> Size { @network.node_count() }
@@ -62,6 +112,10 @@ pub fn CutTree.links(self) -> List<Link> { @linked_nodes().map(node => @link_abo
 // The least capacity that has to fail for a and b to lose touch. It takes time in proportion to
 // their path in the tree.
 pub fn CutTree.strength(self, a: Int, b: Int) -> Int fails PairError {
+  claim fails == not @is_pair(a, b)
+  claim if succeeds { is_strength(@network.edges, a, b, result) }
+  claim if succeeds { @is_least_on_path(a, b, result) }
+
   @strengths[@weakest_link(a, b)]
 }
 
@@ -97,6 +151,15 @@ fn CutTree.leaders(self, threshold: Int) -> List<Size> {
 
 // The node whose link to its parent is the weakest on the path from a to b.
 fn CutTree.weakest_link(self, a: Int, b: Int) -> Size fails PairError {
+  claim fails == not @is_pair(a, b)
+  claim if succeeds {
+    result < @node_count()
+      and @tree.parents[result] != result
+      and @tree.parts(result, a, b)
+      and is_strength(@network.edges, a, b, @strengths[result])
+      and @is_least_on_path(a, b, @strengths[result])
+  }
+
   if not 0 <= a < @node_count() { fail :unknown_node(a) }
   if not 0 <= b < @node_count() { fail :unknown_node(b) }
   if a == b { fail :same_node(a) }
@@ -116,4 +179,17 @@ fn CutTree.link_above(self, node: Size) -> Link {
 fn CutTree.cut_above(self, node: Size) -> Cut {
   side = @tree.subtree(node)
   Cut { strength: @strengths[node], edges: @network.edges_across(side), side }
+}
+
+// The claims above are written in terms of these definitions, and those in splits.stet.
+
+pub spec fn CutTree.is_pair(self, a: Int, b: Int) -> Bool {
+  0 <= a < @tree.parents.size and 0 <= b < @tree.parents.size and a != b
+}
+
+pub spec fn CutTree.is_least_on_path(self, a: Int, b: Int, value: Int) -> Bool {
+  (any link, strength in @strengths { @tree.parts(link, a, b) and strength == value })
+    and every link, strength in @strengths {
+      if @tree.parts(link, a, b) { strength >= value }
+    }
 }
