@@ -1,5 +1,7 @@
 // The network that a caller gave, once its numbers have been checked.
 
+import ./splits { are_across, capacity_across, capacity_of }
+
 // An undirected edge between two nodes, which are numbered from 0.
 pub data Edge { a: Int, b: Int, capacity: Int }
 
@@ -48,8 +50,15 @@ pub fn Network.node_count(self) -> Size { @degrees.size }
 
 // The positions of the edges that have one end on each side, in ascending order.
 pub fn Network.edges_across(self, side: [Bool]) -> List<Size> {
+  require side.size == @node_count()
+  claim are_across(@edges, side, result)
+  claim capacity_of(@edges, result) == capacity_across(@edges, side)
+
   var across = List<Size>()
   for at, edge in @edges {
+    invariant are_across(@edges[..at], side, across)
+    invariant capacity_of(@edges, across) == capacity_across(@edges[..at], side)
+
     if side[edge.a] != side[edge.b] { across.push(at) }
   }
 

@@ -27,3 +27,14 @@ pub spec fn holds(edges: [Edge], a: Int, b: Int, strength: Int) -> Bool {
 pub spec fn is_strength(edges: [Edge], a: Int, b: Int, strength: Int) -> Bool {
   holds(edges, a, b, strength) and not holds(edges, a, b, strength + 1)
 }
+
+// These are the positions of just the edges between the two sides, in ascending order.
+pub spec fn are_across(edges: [Edge], side: [Bool], positions: [Size]) -> Bool {
+  (every at in positions { at < edges.size })
+    and (every i in 1..positions.size { positions[i - 1] < positions[i] })
+    and every at, edge in edges { positions.has(at) == separates(side, edge.a, edge.b) }
+}
+
+pub spec fn capacity_of(edges: [Edge], positions: [Size]) -> Int {
+  positions.sum(at => if at < edges.size { edges[at].capacity } else { 0 })
+}

@@ -8,7 +8,7 @@ import ./groups
 import ./gusfield
 import ./hierarchy
 import ./network { Network }
-import ./splits { capacity_across, holds, is_strength, separates }
+import ./splits { are_across, capacity_across, capacity_of, holds, is_strength, separates }
 import ./tree { Tree }
 
 pub type Edge = network.Edge
@@ -122,6 +122,10 @@ pub fn CutTree.strength(self, a: Int, b: Int) -> Int fails PairError {
 // A weakest cut between a and b, whose `side` is true for a. It takes time in proportion to the
 // size of the network.
 pub fn CutTree.cut(self, a: Int, b: Int) -> Cut fails PairError {
+  claim fails == not @is_pair(a, b)
+  claim if succeeds { @is_cut(result) and result.side[a] and not result.side[b] }
+  claim if succeeds { is_strength(@network.edges, a, b, result.strength) }
+
   var cut = @cut_above(@weakest_link(a, b))
   if not cut.side[a] { cut.side = cut.side.map(is_inside => not is_inside) }
   cut
@@ -129,7 +133,22 @@ pub fn CutTree.cut(self, a: Int, b: Int) -> Cut fails PairError {
 
 // The weakest cut between any two nodes, or none if the network doesn't have two.
 pub fn CutTree.weakest_cut(self) -> Cut? {
-  @cut_above(try @linked_nodes().min_by(node => @strengths[node]))
+  claim (result is none) == (@node_count() < 2)
+  claim if result is some(cut) { @is_cut(cut) and cut.side.has(true) and cut.side.has(false) }
+  claim if result is some(cut) {
+    every a in 0..@node_count() {
+      every b in 0..@node_count() { holds(@network.edges, a, b, cut.strength) }
+    }
+  }
+
+  link = try @linked_nodes().min_by(node => @strengths[node])
+  prove every node in 0..@node_count() {
+    holds(@network.edges, node, @tree.order[0], @strengths[link])
+  } by {
+    holds_to_root(self, node, @strengths[link])
+  }
+
+  @cut_above(link)
 }
 
 // Divides the nodes so that two share a group exactly when their strength is at least the
@@ -177,6 +196,11 @@ fn CutTree.link_above(self, node: Size) -> Link {
 
 // The cut that a node's link to its parent stands for.
 fn CutTree.cut_above(self, node: Size) -> Cut {
+  require node < @node_count() and @tree.parents[node] != node
+  claim @is_cut(result)
+    and result.side == @tree.side_below(node)
+    and result.strength == @strengths[node]
+
   side = @tree.subtree(node)
   Cut { strength: @strengths[node], edges: @network.edges_across(side), side }
 }
@@ -192,4 +216,24 @@ pub spec fn CutTree.is_least_on_path(self, a: Int, b: Int, value: Int) -> Bool {
     and every link, strength in @strengths {
       if @tree.parts(link, a, b) { strength >= value }
     }
+}
+
+// A cut has just the edges between its sides, and their capacities add up to its strength.
+pub spec fn CutTree.is_cut(self, cut: Cut) -> Bool {
+  cut.side.size == @tree.parents.size
+    and are_across(@network.edges, cut.side, cut.edges)
+    and capacity_of(@network.edges, cut.edges) == cut.strength
+}
+
+// If every link has at least some strength, then so has every node with the root.
+proof fn holds_to_root(cuts: CutTree, node: Int, least: Int) {
+  require 0 <= node < cuts.tree.parents.size
+  require every link, parent in cuts.tree.parents {
+    parent == link or cuts.strengths[link] >= least
+  }
+
+  claim holds(cuts.network.edges, node, cuts.tree.order[0], least)
+  decreases cuts.tree.ranks[node]
+
+  if cuts.tree.ranks[node] > 0 { holds_to_root(cuts, cuts.tree.parents[node], least) }
 }
