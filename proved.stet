@@ -28,3 +28,22 @@ pub fn every_route_is_cut(
 }
 
 pub data NotARoute {}
+
+// The two answers that a user would compare always agree.
+pub fn groups_follow_strengths(cuts: CutTree, a: Int, b: Int, threshold: Int) -> Bool {
+  claim if succeeds { result }
+
+  strength = cuts.strength(a, b)
+  group_of = cuts.groups(threshold).group_of
+  (group_of[a] == group_of[b]) == (strength >= threshold)
+}
+
+// Raising the threshold never brings two nodes together.
+pub fn groups_nest(cuts: CutTree, a: Size, b: Size, low: Int, high: Int) -> Bool {
+  require a < cuts.node_count(), b < cuts.node_count(), low <= high
+  claim result
+
+  coarse = cuts.groups(low).group_of
+  fine = cuts.groups(high).group_of
+  fine[a] != fine[b] or coarse[a] == coarse[b]
+}

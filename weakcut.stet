@@ -153,16 +153,43 @@ pub fn CutTree.weakest_cut(self) -> Cut? {
 
 // Divides the nodes so that two share a group exactly when their strength is at least the
 // threshold. It takes time in proportion to the number of nodes.
-pub fn CutTree.groups(self, threshold: Int) -> Groups { groups.by_leader(@leaders(threshold)) }
+pub fn CutTree.groups(self, threshold: Int) -> Groups {
+  claim result.group_of.size == @node_count()
+    and groups.lists_members(result.group_of, result.members)
+  claim every a, group in result.group_of {
+    every b, other in result.group_of { (group == other) == holds(@network.edges, a, b, threshold) }
+  }
+
+  groups.by_leader(@leaders(threshold))
+}
 
 // Every group of two or more nodes that any threshold gives, and how they nest.
 pub fn CutTree.hierarchy(self) -> Hierarchy { hierarchy.of_links(@node_count(), @links()) }
 
 // For each node, the highest one that it can climb to by links that meet the threshold.
 fn CutTree.leaders(self, threshold: Int) -> List<Size> {
+  claim result.size == @node_count()
+  claim every a, leader in result {
+    every b, other in result { (leader == other) == holds(@network.edges, a, b, threshold) }
+  }
+
   var leaders = List.filled_by(@node_count(), node => Size(node))
-  for node in @tree.order {
+  for done, node in @tree.order {
+    invariant leaders.size == @node_count()
+    invariant every other, leader in leaders { holds(@network.edges, other, leader, threshold) }
+    invariant every other, leader in leaders {
+      if @tree.ranks[other] < done { @is_leader(leader, threshold) } else { leader == other }
+    }
+
     if @strengths[node] >= threshold { leaders[node] = leaders[@tree.parents[node]] }
+  }
+
+  prove every leader in leaders {
+    every other in leaders {
+      leader == other or not holds(@network.edges, leader, other, threshold)
+    }
+  } by {
+    leaders_are_apart(self, leader, other, threshold)
   }
 
   leaders
@@ -236,4 +263,18 @@ proof fn holds_to_root(cuts: CutTree, node: Int, least: Int) {
   decreases cuts.tree.ranks[node]
 
   if cuts.tree.ranks[node] > 0 { holds_to_root(cuts, cuts.tree.parents[node], least) }
+}
+
+// Whether a node has no link above it that meets the threshold.
+spec fn CutTree.is_leader(self, node: Int, threshold: Int) -> Bool {
+  0 <= node < @tree.parents.size and (@tree.parents[node] == node or @strengths[node] < threshold)
+}
+
+// The weak link above the later of two leaders cuts it off from the earlier one.
+proof fn leaders_are_apart(cuts: CutTree, a: Int, b: Int, threshold: Int) {
+  require cuts.is_leader(a, threshold), cuts.is_leader(b, threshold)
+  claim a == b or not holds(cuts.network.edges, a, b, threshold)
+
+  later = if cuts.tree.ranks[a] > cuts.tree.ranks[b] { a } else { b }
+  prove a == b or separates(cuts.tree.side_below(later), a, b)
 }
