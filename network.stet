@@ -25,19 +25,25 @@ pub type Network {
 }
   claim every edge in @edges { is_valid(edge, @degrees.size) }
 
-pub spec fn is_valid(edge: Edge, node_count: Int) -> Bool {
-  0 <= edge.a < node_count and 0 <= edge.b < node_count and edge.capacity >= 0
-}
-
 // No strength is above a node's degree, so if the degrees fit in an Int, every answer does.
 pub fn Network.new(node_count: Size, edges: [Edge]) -> Network fails NetworkError {
+  claim succeeds == is_acceptable(node_count, edges)
   claim if succeeds { result.edges == edges and result.node_count() == node_count }
 
   var degrees = List.filled(node_count, 0)
   for at, edge in edges {
+    invariant degrees.size == node_count
+    invariant every earlier in edges[..at] { is_valid(earlier, node_count) }
+    invariant every node, total in degrees { total == degree(edges[..at], node) }
+
     if not (0 <= edge.a < node_count and 0 <= edge.b < node_count) { fail :unknown_node(at) }
     if edge.capacity < 0 { fail :negative_capacity(at) }
     if edge.a == edge.b { continue }
+    prove if every other in edges { other.capacity >= 0 } {
+      degree(edges[..at + 1], edge.a) <= degree(edges, edge.a)
+        and degree(edges[..at + 1], edge.b) <= degree(edges, edge.b)
+    }
+
     for node in [edge.a, edge.b] {
       degrees[node] = degrees[node].checked_add(edge.capacity) else fail :too_much_capacity(node)
     }
@@ -63,4 +69,17 @@ pub fn Network.edges_across(self, side: [Bool]) -> List<Size> {
   }
 
   across
+}
+
+pub spec fn is_acceptable(node_count: Int, edges: [Edge]) -> Bool {
+  (every edge in edges { is_valid(edge, node_count) })
+    and every node in 0..node_count { degree(edges, node) <= Int.max_value() }
+}
+
+pub spec fn is_valid(edge: Edge, node_count: Int) -> Bool {
+  0 <= edge.a < node_count and 0 <= edge.b < node_count and edge.capacity >= 0
+}
+
+pub spec fn degree(edges: [Edge], node: Int) -> Int {
+  edges.sum(edge => if (edge.a == node) != (edge.b == node) { edge.capacity } else { 0 })
 }
