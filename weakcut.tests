@@ -185,3 +185,24 @@ test "a subgroup is stronger than its parent, and the groups are in order of str
     }
   }
 }
+
+type SmallNode = Int where 0 <= it < 6
+
+// Capacities may be negative or huge here, which those of `sample` never are.
+test "any list of edges is refused or gets a tree" (triples: List<(SmallNode, SmallNode, Int)>) {
+  edges = triples.map(((a, b, capacity)) => Edge { a, b, capacity })
+  built = CutTree.new(6, edges) catch e {
+    match e {
+      :unknown_node(_) => expect false
+      :negative_capacity(at) => expect edges[at].capacity < 0
+      :too_much_capacity(node) => {
+        at_node = edges.filter(edge => (edge.a == node) != (edge.b == node) and edge.capacity > 0)
+        expect at_node.sum(edge => i128(edge.capacity)) > Int.max_value()
+      }
+    }
+
+    return
+  }
+
+  expect built.links().size == 5
+}

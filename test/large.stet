@@ -1,0 +1,52 @@
+// Builds the trees of large networks whose answers are known by their shape.
+import ../weakcut { CutTree, Edge }
+
+const size = 20_000
+
+data WrongAnswer { network: Text }
+
+fn confirm(network: Str, is_right: Bool) {
+  if not is_right { fail WrongAnswer { network } }
+}
+
+// Its tree and its hierarchy are as deep as they can be.
+fn check_chain() {
+  edges = List.filled_by(size - 1, node => Edge { a: node, b: node + 1, capacity: node + 1 })
+  tree = CutTree.new(size, edges)
+  nested = tree.hierarchy()
+  confirm("chain", tree.cut(size - 1, 7).edges == [7] and tree.groups(100).members.size == 100)
+  confirm("chain", nested.groups.size == size - 1 and nested.members(0).size == size)
+}
+
+// Every site has an edge to each of two hubs.
+fn check_two_hubs() {
+  edges = List.filled_by(2 * size, at => Edge { a: at % 2, b: 2 + at / 2, capacity: 3 + at % 2 })
+  tree = CutTree.new(size + 2, edges)
+  confirm("two hubs", tree.strength(0, 1) == 3 * size and tree.strength(2, size) == 7)
+}
+
+// On a grid that wraps around, every pair has four separate routes.
+fn check_torus() {
+  width = size.isqrt()
+  var edges = List<Edge>()
+  for node in 0..width * width {
+    edges.push(Edge { a: node, b: node - node % width + (node + 1) % width, capacity: 1 })
+    edges.push(Edge { a: node, b: (node + width) % (width * width), capacity: 1 })
+  }
+
+  confirm("torus", CutTree.new(width * width, edges).links().all(link => link.strength == 4))
+}
+
+fn check_pieces() {
+  edges = List.filled_by(size / 4, at => Edge { a: 2 * at, b: 2 * at + 1, capacity: at + 1 })
+  tree = CutTree.new(size, edges)
+  confirm("pieces", tree.groups(1).members.size == size - edges.size)
+  confirm("pieces", tree.weakest_cut()?.strength == 0)
+}
+
+fn main() {
+  check_chain()
+  check_two_hubs()
+  check_torus()
+  check_pieces()
+}
