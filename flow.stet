@@ -36,12 +36,7 @@ pub fn Flow.new(network: Network) -> Flow {
 pub fn Flow.restart(edit self, source: Size) {
   claim @source == source and identical(@network, old @network)
 
-  for done, edge in @used {
-    invariant @carried.size == old @carried.size
-    invariant every at, amount in @carried { amount == 0 or @used[done..].has(at) }
-
-    @carried[edge] = 0
-  }
+  for edge in @used { @carried[edge] = 0 }
 
   @used.clear()
   @ends.clear()
@@ -55,8 +50,6 @@ pub fn Flow.send(edit self, path: [Size], amount: Int) {
 
   var node = @source
   for at in path {
-    invariant fits(@network.edges, @carried)
-    invariant every other, carried in @carried { carried == 0 or @used.has(other) }
     invariant every side: List<Bool> {
       if encloses(side, @source, @ends) {
         leaving(@network.edges, @carried, side, @source)
@@ -142,7 +135,5 @@ proof fn one_edge_changes(
   last = edges.size - 1
   if at < last {
     one_edge_changes(edges[..last], before[..last], after[..last], at, side, source)
-  } else {
-    prove after[..last] == before[..last]
   }
 }

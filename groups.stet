@@ -15,7 +15,6 @@ pub fn by_leader(leaders: [Size]) -> Groups {
   var group_of = List<Size>(), members = List<List<Size>>()
   for node, leader in leaders {
     invariant group_of.size == node and group_led_by.size == leaders.size
-    invariant lists_members(group_of, members)
     invariant every done, group in group_of {
       leaders[done] < leaders.size and group_led_by[leaders[done]] == group
     }

@@ -33,8 +33,6 @@ pub fn find_links(network: Network) -> Links {
 
   var search = Search.new(network), flow = Flow.new(network)
   for node in order[1..] {
-    invariant identical(links.network, network) and identical(flow.network, network)
-
     parent = links.parents[node]
     degree = network.degrees[node]
     flow.restart(node)

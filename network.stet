@@ -32,8 +32,6 @@ pub fn Network.new(node_count: Size, edges: [Edge]) -> Network fails NetworkErro
 
   var degrees = List.filled(node_count, 0)
   for at, edge in edges {
-    invariant degrees.size == node_count
-    invariant every earlier in edges[..at] { is_valid(earlier, node_count) }
     invariant every node, total in degrees { total == degree(edges[..at], node) }
 
     if not (0 <= edge.a < node_count and 0 <= edge.b < node_count) { fail :unknown_node(at) }

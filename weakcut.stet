@@ -84,6 +84,8 @@ fn cut_capacities(checked: Network, shape: Tree) -> List<Int> {
   var capacities = List.filled(shape.parents.size, 0)
   for at, edge in checked.edges {
     invariant capacities.size == shape.parents.size
+
+    // Each link has the capacity of its cut among the edges so far.
     invariant every link, capacity in capacities {
       capacity == capacity_across(checked.edges[..at], shape.side_below(link))
     }
@@ -92,7 +94,6 @@ fn cut_capacities(checked: Network, shape: Tree) -> List<Int> {
     spec before = capacities
     path = shape.path(edge.a, edge.b)
     for done, link in path {
-      invariant capacities.size == shape.parents.size
       invariant every other, capacity in capacities {
         capacity == before[other] + path[..done].count_of(other) * edge.capacity
       }
@@ -175,7 +176,6 @@ fn CutTree.leaders(self, threshold: Int) -> List<Size> {
 
   var leaders = List.filled_by(@node_count(), node => Size(node))
   for done, node in @tree.order {
-    invariant leaders.size == @node_count()
     invariant every other, leader in leaders { holds(@network.edges, other, leader, threshold) }
     invariant every other, leader in leaders {
       if @tree.ranks[other] < done { @is_leader(leader, threshold) } else { leader == other }
@@ -274,7 +274,4 @@ spec fn CutTree.is_leader(self, node: Int, threshold: Int) -> Bool {
 proof fn leaders_are_apart(cuts: CutTree, a: Int, b: Int, threshold: Int) {
   require cuts.is_leader(a, threshold), cuts.is_leader(b, threshold)
   claim a == b or not holds(cuts.network.edges, a, b, threshold)
-
-  later = if cuts.tree.ranks[a] > cuts.tree.ranks[b] { a } else { b }
-  prove a == b or separates(cuts.tree.side_below(later), a, b)
 }
