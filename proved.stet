@@ -1,37 +1,38 @@
 // Laws about what the package's answers mean to a user. This file is only here for its proofs.
 
+import ./network { is_acceptable }
 import ./weakcut { CutTree, Edge }
 
-// However a route is chosen from a to b, it uses one of the edges of their cut. Each step of a
-// route is an edge's position, and the node that it leads to.
-pub fn every_route_is_cut(
+// No route from a to b is left once the edges of their cut have been removed. Each step of a route
+// is an edge's position, and the node that it leads to.
+pub fn survives_cut(
   node_count: Size,
   edges: [Edge],
-  a: Int,
-  b: Int,
+  a: Size,
+  b: Size,
   route: [(Size, Int)],
 ) -> Bool {
-  claim if succeeds { result }
+  require a < node_count, b < node_count, a != b
+  claim if is_acceptable(node_count, edges) { succeeds and not result }
 
   cut = CutTree.new(node_count, edges).cut(a, b)
-  var node = a
+  var node: Int = a
   for (at, next) in route {
+    // The route can't get off a's side.
     invariant 0 <= node < node_count and cut.side[node]
 
-    edge = edges.get(at) else fail NotARoute {}
-    if (edge.a, edge.b) != (node, next) and (edge.b, edge.a) != (node, next) { fail NotARoute {} }
-    if cut.edges.has(at) { return true }
+    edge = edges.get(at) else return false
+    leads_there = (edge.a, edge.b) == (node, next) or (edge.b, edge.a) == (node, next)
+    if not leads_there or cut.edges.has(at) { return false }
     node = next
   }
 
-  node != b
+  node == b
 }
-
-pub data NotARoute {}
 
 // The two answers that a user would compare always agree.
 pub fn groups_follow_strengths(cuts: CutTree, a: Int, b: Int, threshold: Int) -> Bool {
-  claim if succeeds { result }
+  claim if cuts.is_pair(a, b) { succeeds and result }
 
   strength = cuts.strength(a, b)
   group_of = cuts.groups(threshold).group_of

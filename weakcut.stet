@@ -58,6 +58,7 @@ pub type CutTree {
 // Builds the tree for a network whose nodes are 0..node_count. The network may be in pieces, and
 // may have parallel edges and edges from a node to itself.
 pub fn CutTree.new(node_count: Size, edges: [Edge]) -> CutTree fails NetworkError {
+  claim succeeds == network.is_acceptable(node_count, edges)
   claim if succeeds {
     result.network.edges == edges and result.node_count() == node_count
   }
