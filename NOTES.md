@@ -17,3 +17,15 @@
    threshold only ever splits groups.
 6. Every valid network gets its tree. An invalid one is refused with a reason, and never gets a
    wrong answer.
+
+## Other rules
+- Parallel edges count separately, and a cut lists each. An edge from a node to itself is allowed,
+  is never in a cut, and doesn't count toward the limit on a node's capacities.
+- An edge of capacity 0 still connects its ends, so a cut lists it if it's between the two sides.
+- A network in pieces still gets one tree, whose pieces are joined by links of strength 0.
+- If several cuts tie, any one may be returned, but always the same one for the same list of edges.
+- A cut lists its edges in ascending order. Groups are numbered in the order of their lowest nodes,
+  and list their members in ascending order.
+- `groups` includes groups of one node. The hierarchy has only groups of two or more, each once and
+  weakest first, and lists the others as `lone_nodes`.
+- Asking the hierarchy for the members of a group that it doesn't have is a caller's bug, and panics.

@@ -1,3 +1,80 @@
 # weakcut
-A Stet package that condenses the minimum cuts between all pairs of a network's nodes into one
-Gomory-Hu tree. SPEC.md describes it, and NOTES.md has its rules.
+How much link capacity has to fail before two sites lose touch? That number is their *strength*.
+This Stet package takes an undirected network with integer capacities, and builds one Gomory-Hu tree
+that holds the strength and a weakest cut of every pair. The tree also gives the weakest cut overall,
+and the nested groups that hold together at each strength.
+
+## Using it
+Add it to your project with `stet add PATH/TO/THIS/FOLDER net/weakcut`. Nodes are numbered from 0, and
+an edge is named by its position in your list.
+
+```stet
+import net/weakcut { CutTree, Edge }
+
+fn main() {
+  // A triangle 0-1-2, and a node 3 that hangs from it by two thin edges.
+  edges = [
+    Edge { a: 0, b: 1, capacity: 10 },
+    Edge { a: 1, b: 2, capacity: 10 },
+    Edge { a: 2, b: 0, capacity: 10 },
+    Edge { a: 1, b: 3, capacity: 1 },
+    Edge { a: 2, b: 3, capacity: 2 },
+  ]
+
+  tree = CutTree.new(4, edges)
+  Console.print("{tree.strength(1, 2)}")  // 21
+  Console.print("{tree.cut(0, 3).edges}")  // [3, 4]
+  Console.print("{tree.groups(5).members}")  // [[0, 1, 2], [3]]
+}
+```
+
+| Call | What it returns |
+|-|-|
+| `CutTree.new(node_count, edges)` | The tree. It fails if an edge has an unknown node or a negative capacity, or one node's capacities add up to more than an Int holds. |
+| `strength(a, b)` | The least capacity whose failure separates a from b. It fails unless they're two different nodes of the network. |
+| `cut(a, b)` | A weakest cut between them: its `strength`, its `edges`, and a `side` flag for each node, which is true on a's side. It fails as `strength` does. |
+| `weakest_cut()` | The weakest cut of all, or none if there are fewer than two nodes. |
+| `groups(threshold)` | The groups whose members have at least that strength with each other, as `members` lists and each node's `group_of`. |
+| `hierarchy()` | The `groups` of every threshold at once, each with its strength, parent and subgroups. Its `members(group)` lists a group's nodes. |
+| `links()` | The tree's own links, each with its two nodes and their strength. |
+
+demo/main.stet is a whole program, which finds the weak spots of a backbone with named sites. Build it
+with `stet build demo/main.stet -o tmp/demo`, and run `tmp/demo`.
+
+## Speed
+Building takes one maximum flow for each node, and most of those stay near their source. A strength
+takes time in proportion to the pair's path in the tree, and a cut to the size of the network. These
+times are for 100,000 nodes on one core, from bench/main.stet:
+
+| Network | Edges | To build | A strength |
+|-|-:|-:|-:|
+| A grid | 200,000 | 2 s | 0.1 µs |
+| A few large hubs | 200,000 | 2 s | 0.3 µs |
+| Random | 500,000 | 4 s | 0.1 µs |
+| Random and sparse | 150,000 | 9 s | 0.1 µs |
+| One long chain of rings | 110,000 | 20 s | 30 µs |
+
+The time for a long, thin network grows with the square of its length. A single ring of 20,000 nodes
+takes 10 to 20 s.
+
+## What's proved
+A *split* is any way to put the nodes on two sides. splits.stet has the definitions. For any tree that
+`CutTree.new` returns:
+- A strength is exactly the least capacity across any split that separates the pair, and is the
+  smallest value on their path in the tree.
+- A pair's cut has just the edges across such a split, and their capacities add up to the strength. No
+  route between the two is left once those edges are removed.
+- The weakest cut overall has nodes on both sides, and no split of the network has less capacity.
+- Two nodes share a group exactly when their strength meets the threshold, so raising the threshold
+  only splits groups.
+- A network or a question is refused only for the reasons in the table, and always for those.
+
+**These rest on checks that run on every build.** The search for flows and cuts isn't proved. Each
+path that it finds is checked against the capacities, each link that moves against the cut that moves
+it, and each finished link against the capacity of its own cut. It's proved that a tree which passes
+gives the answers above, so a bug in the search would panic or hang, and couldn't give a wrong answer.
+
+**Only tested:** that every call finishes without a panic, `hierarchy()`, the list that `links()`
+returns, the order of groups and their members, and which reason a refusal gives. The tests compare
+small networks with a model that tries every split, and larger ones with the graph library's flows.
+test/large.stet builds networks of 20,000 nodes.
