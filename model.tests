@@ -42,6 +42,41 @@ pub fn Sample.strength(self, a: Int, b: Int) -> Int {
 
 fn has_bit(bits: Int, at: Int) -> Bool { (bits >> at) & 1 == 1 }
 
+// The same number for a network of any size, as the most that can flow from a to b. It sends flow
+// along one shortest path at a time, and counts in i128s so that nothing comes near a limit.
+pub fn Sample.max_flow(self, a: Int, b: Int) -> i128 {
+  // Edge n has the arcs 2n and 2n + 1, which are each other's reverse.
+  heads = @edges.flat_map(edge => [edge.b, edge.a])
+  var room = @edges.flat_map(edge => [i128(edge.capacity), i128(edge.capacity)])
+  var arcs_from = List.filled(@node_count, List<Int>()), total: i128 = 0
+  for arc in 0..heads.size { arcs_from[heads[arc ^ 1]].push(arc) }
+
+  loop {
+    var arc_into = List<Int?>.filled(@node_count, none), queue = Deque<Int>()
+    queue.push_back(a)
+    while arc_into[b] is none and queue.pop_front() is some(node) {
+      for arc in arcs_from[node] {
+        if room[arc] == 0 or heads[arc] == a or arc_into[heads[arc]] is not none { continue }
+        arc_into[heads[arc]] = arc
+        queue.push_back(heads[arc])
+      }
+    }
+
+    var path = List<Int>(), node = b
+    while arc_into[node] is some(arc) {
+      path.push(arc)
+      node = heads[arc ^ 1]
+    }
+
+    amount = path.map(arc => room[arc]).min() else return total
+    for arc in path {
+      (room[arc], room[arc ^ 1]) = (room[arc] - amount, room[arc ^ 1] + amount)
+    }
+
+    total += amount
+  }
+}
+
 // Every two different nodes, in both orders.
 pub fn Sample.pairs(self) -> List<(Int, Int)> {
   var pairs = List<(Int, Int)>()

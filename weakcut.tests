@@ -1,5 +1,6 @@
 import graph
 import ./model { Sample, edges_of, sample }
+import ./shapes { Capacities, Shape, shaped }
 
 fn tree_of(given: Sample) -> CutTree { CutTree.new(given.node_count, given.edges) }
 
@@ -57,6 +58,25 @@ test "in larger networks, strengths agree with the graph library's flows" {
   for link in built.links() {
     expect link.strength == reference.max_flow(link.a, link.b, capacities).total
   }
+}
+
+test "networks of 500 nodes get their trees, whatever their shapes and capacities" {
+  given = shaped(1, 500, each(Shape.all), each(Capacities.all))
+  built = tree_of(given)
+  for a in 1..given.node_count by 25 { expect built.strength(a, a - 1) == given.max_flow(a, a - 1) }
+}
+
+type MediumCount = Int where 2 <= it <= 80
+
+// The seed is generated, so `stet test --for 5m` goes on to new networks.
+test "each link has the value of a maximum flow between its ends" (
+  seed: Int,
+  node_count: MediumCount,
+  shape: Shape,
+  capacities: Capacities,
+) {
+  given = shaped(seed, node_count, shape, capacities)
+  for link in tree_of(given).links() { expect link.strength == given.max_flow(link.a, link.b) }
 }
 
 test "the links form a tree, and a strength is the smallest value on its path" {

@@ -1,4 +1,5 @@
-// Builds the trees of large networks whose answers are known by their shape.
+// Builds the trees of large networks whose answers are known by their shape, or from each other.
+import random
 import ../weakcut { CutTree, Edge }
 
 const size = 20_000
@@ -44,9 +45,28 @@ fn check_pieces() {
   confirm("pieces", tree.weakest_cut()?.strength == 0)
 }
 
+// Multiplying every capacity multiplies every strength, even if that takes a node to its limit.
+fn check_scaled_to_the_limit() {
+  var rng = random.new(1), edges = List<Edge>(), degrees = List.filled(size, 0)
+  for _ in 0..2 * size {
+    edge = Edge { a: rng.below(size), b: rng.below(size), capacity: rng.between(1, 5) }
+    edges.push(edge)
+    for end in [edge.a, edge.b] { degrees[end] += edge.capacity }
+  }
+
+  factor = Int.max_value() / (degrees.max() else panic("there are nodes"))
+  small = CutTree.new(size, edges)
+  huge = CutTree.new(size, edges.map(edge => Edge { ..edge, capacity: edge.capacity * factor }))
+  confirm(
+    "scaled",
+    small.links().all(link => huge.strength(link.a, link.b) == link.strength * factor),
+  )
+}
+
 fn main() {
   check_chain()
   check_two_hubs()
   check_torus()
   check_pieces()
+  check_scaled_to_the_limit()
 }
