@@ -30,6 +30,17 @@ pub fn survives_cut(
   node == b
 }
 
+// Of several cuts that tie, the same list of edges always gives the same one. A search that drew
+// random numbers or read the clock would break this.
+pub fn cuts_repeat(node_count: Size, edges: [Edge], a: Size, b: Size) -> Bool uses nothing {
+  require a < node_count, b < node_count, a != b
+  claim if is_acceptable(node_count, edges) { succeeds and result }
+
+  first = CutTree.new(node_count, edges)
+  second = CutTree.new(node_count, edges)
+  first.cut(a, b) == second.cut(a, b) and first.weakest_cut() == second.weakest_cut()
+}
+
 // The two answers that a user would compare always agree.
 pub fn groups_follow_strengths(cuts: CutTree, a: Int, b: Int, threshold: Int) -> Bool {
   claim if cuts.is_pair(a, b) { succeeds and result }

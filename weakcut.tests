@@ -127,6 +127,15 @@ test "removing a cut's edges separates the pair, and their capacities add up to 
   }
 }
 
+test "tied cuts come out the same for the same edges, whatever was asked before" {
+  given = shaped(each(0..3), 16, each(Shape.all), each(Capacities.equal, :tied_at_the_limit))
+  first = tree_of(given)
+  cuts = given.pairs().map(((a, b)) => first.cut(a, b))
+  second = tree_of(given)
+  expect second.weakest_cut() == first.weakest_cut()
+  for at, (a, b) in reverse given.pairs() { expect second.cut(a, b) == cuts[at] }
+}
+
 test "the weakest cut overall is as weak as the weakest pair's, and splits the network" {
   given = sample(each(0..100), 6)
   cut = try tree_of(given).weakest_cut()
