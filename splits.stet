@@ -31,10 +31,15 @@ pub spec fn is_strength(edges: [Edge], a: Int, b: Int, strength: Int) -> Bool {
 // These are the positions of just the edges between the two sides, in ascending order.
 pub spec fn are_across(edges: [Edge], side: [Bool], positions: [Size]) -> Bool {
   (every at in positions { at < edges.size })
-    and (every i in 1..positions.size { positions[i - 1] < positions[i] })
+    and ascends(positions)
     and every at, edge in edges { positions.has(at) == separates(side, edge.a, edge.b) }
 }
 
 pub spec fn capacity_of(edges: [Edge], positions: [Size]) -> Int {
   positions.sum(at => if at < edges.size { edges[at].capacity } else { 0 })
+}
+
+// The numbers are in ascending order, and none is there twice.
+pub spec fn ascends(numbers: [Size]) -> Bool {
+  every i in 1..numbers.size { numbers[i - 1] < numbers[i] }
 }

@@ -158,6 +158,7 @@ pub fn CutTree.weakest_cut(self) -> Cut? {
 pub fn CutTree.groups(self, threshold: Int) -> Groups {
   claim result.group_of.size == @node_count()
     and groups.lists_members(result.group_of, result.members)
+  claim groups.are_in_order(result.members)
   claim every a, group in result.group_of {
     every b, other in result.group_of { (group == other) == holds(@network.edges, a, b, threshold) }
   }

@@ -173,6 +173,12 @@ test "two nodes share a group exactly when their strength meets the threshold" {
   }
 }
 
+test "groups and their members go by their lowest nodes, and not by their places in the tree" {
+  built = CutTree.new(6, edges_of([(5, 1, 9), (5, 3, 9), (4, 0, 7), (4, 5, 1), (2, 5, 1)]))
+  expect built.groups(2)
+    == Groups { group_of: [0, 1, 2, 1, 0, 1], members: [[0, 4], [1, 3, 5], [2]] }
+}
+
 test "the hierarchy has each group once, inside the one that it splits from" {
   nested = triangles().hierarchy()
   expect nested.groups == [
