@@ -1,9 +1,7 @@
 // The groups at every threshold at once, each inside the one that it splits from.
 
 import graph { UnionFind }
-
-// A link of the tree, with the strength between its ends. They needn't have an edge in the network.
-pub data Link { a: Size, b: Size, strength: Int }
+import ./links { Link }
 
 // Two or more nodes that are a group at every threshold above its parent's strength, up to its own.
 // Other groups are named by their positions in the Hierarchy.

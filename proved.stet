@@ -1,6 +1,8 @@
 // Laws about what the package's answers mean to a user. This file is only here for its proofs.
 
+import ./links { is_split_at }
 import ./network { is_acceptable }
+import ./splits { holds, is_strength, separates }
 import ./weakcut { CutTree, Edge }
 
 // No route from a to b is left once the edges of their cut have been removed. Each step of a route
@@ -28,6 +30,34 @@ pub fn survives_cut(
   }
 
   node == b
+}
+
+// A caller who follows `links()` from a to b finds their strength as the smallest value on the way.
+// A path is a list of positions in `links()`. This returns none if it doesn't lead from a to b, or
+// uses a link twice.
+pub fn smallest_along(node_count: Size, edges: [Edge], a: Size, b: Size, path: [Size]) -> Int? {
+  require a < node_count, b < node_count, a != b
+  claim if succeeds and result is some(smallest) { is_strength(edges, a, b, smallest) }
+
+  listed = CutTree.new(node_count, edges).links()
+  var node = a, smallest = Int.max_value()
+  for done, at in path {
+    invariant holds(edges, a, node, smallest)
+    invariant done == 0 and node == a and smallest == Int.max_value()
+      or any used in path[..done] { used < listed.size and listed[used].strength == smallest }
+    invariant every used in 0..listed.size {
+      every side: List<Bool> {
+        if is_split_at(listed, used, side) { separates(side, a, node) == path[..done].has(used) }
+      }
+    }
+
+    link = try listed.get(at)
+    if path[..done].has(at) or (node != link.a and node != link.b) { return none }
+    node = if node == link.a { link.b } else { link.a }
+    smallest = min(smallest, link.strength)
+  }
+
+  if node == b { smallest } else { none }
 }
 
 // Of several cuts that tie, the same list of edges always gives the same one. A search that drew

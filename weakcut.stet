@@ -7,6 +7,7 @@ pub module
 import ./groups
 import ./gusfield
 import ./hierarchy
+import ./links { are_joined, is_split_at }
 import ./network { Network }
 import ./splits { are_across, capacity_across, capacity_of, holds, is_strength, separates }
 import ./tree { Tree }
@@ -14,7 +15,7 @@ import ./tree { Tree }
 pub type Edge = network.Edge
 pub type Groups = groups.Groups
 pub type Hierarchy = hierarchy.Hierarchy
-pub type Link = hierarchy.Link
+pub type Link = links.Link
 pub type NestedGroup = hierarchy.NestedGroup
 pub type NetworkError = network.NetworkError
 
@@ -64,13 +65,13 @@ pub fn CutTree.new(node_count: Size, edges: [Edge]) -> CutTree fails NetworkErro
   }
 
   checked = Network.new(node_count, edges)
-  links = gusfield.find_links(checked)
-  shape = Tree.new(links.parents)
-  if cut_capacities(checked, shape) != links.strengths {
+  found = gusfield.find_links(checked)
+  shape = Tree.new(found.parents)
+  if cut_capacities(checked, shape) != found.strengths {
     panic("each link's strength has to be the capacity of its cut")
   }
 
-  CutTree { network: checked, tree: shape, strengths: links.strengths }
+  CutTree { network: checked, tree: shape, strengths: found.strengths }
 }
 
 // The capacity of each link's cut. An edge is in the cuts of the links on the path between its
@@ -109,7 +110,44 @@ fn cut_capacities(checked: Network, shape: Tree) -> List<Int> {
 pub fn CutTree.node_count(self) -> Size { @network.node_count() }
 
 // The tree's links, which connect all the nodes. Pieces of the network are joined at strength 0.
-pub fn CutTree.links(self) -> List<Link> { @linked_nodes().map(node => @link_above(node)) }
+pub fn CutTree.links(self) -> List<Link> {
+  claim result.size == max(@node_count() - 1, 0)
+  claim every link in result {
+    @is_pair(link.a, link.b) and is_strength(@network.edges, link.a, link.b, link.strength)
+  }
+
+  // Removing any link splits the nodes in two, and that's a weakest cut between its ends.
+  claim every at, link in result {
+    any side: List<Bool> {
+      is_split_at(result, at, side) and capacity_across(@network.edges, side) == link.strength
+    }
+  }
+
+  // Two nodes have a strength just if links of at least that strength lead from one to the other.
+  claim every a in 0..@node_count() {
+    every b in 0..@node_count() {
+      every least: Int {
+        are_joined(result, a, b, least) == holds(@network.edges, a, b, least)
+      }
+    }
+  }
+
+  listed = @linked_nodes().map(node => @link_above(node))
+  prove @are_links(listed)
+  prove every at, link in listed { is_split_at(listed, at, @tree.side_below(link.a)) }
+  prove every a in 0..@node_count() {
+    every b in 0..@node_count() {
+      every least: Int {
+        are_joined(listed, a, b, least) == holds(@network.edges, a, b, least)
+      }
+    }
+  } by {
+    joined_if_holds(self, listed, a, b, least)
+    holds_if_joined(self, listed, a, b, least)
+  }
+
+  listed
+}
 
 // The least capacity that has to fail for a and b to lose touch. It takes time in proportion to
 // their path in the tree.
@@ -215,9 +253,7 @@ fn CutTree.weakest_link(self, a: Int, b: Int) -> Size fails PairError {
 }
 
 // Every node but the root.
-fn CutTree.linked_nodes(self) -> List<Size> {
-  @tree.order.filter(node => @tree.parents[node] != node)
-}
+fn CutTree.linked_nodes(self) -> List<Size> { @tree.order[min(1, @node_count())..] }
 
 fn CutTree.link_above(self, node: Size) -> Link {
   Link { a: node, b: @tree.parents[node], strength: @strengths[node] }
@@ -252,6 +288,34 @@ pub spec fn CutTree.is_cut(self, cut: Cut) -> Bool {
   cut.side.size == @tree.parents.size
     and are_across(@network.edges, cut.side, cut.edges)
     and capacity_of(@network.edges, cut.edges) == cut.strength
+}
+
+// The list has the link above each node but the root, in the tree's order.
+spec fn CutTree.are_links(self, listed: [Link]) -> Bool {
+  listed.size == max(@tree.order.size - 1, 0) and every at, link in listed {
+    link.a == @tree.order[at + 1]
+      and link.b == @tree.parents[link.a]
+      and link.strength == @strengths[link.a]
+  }
+}
+
+// Every link on the path between two nodes is a cut between them, so it has their strength or more.
+proof fn joined_if_holds(cuts: CutTree, listed: [Link], a: Int, b: Int, least: Int) {
+  require cuts.are_links(listed), 0 <= a < cuts.node_count(), 0 <= b < cuts.node_count()
+  claim if holds(cuts.network.edges, a, b, least) { are_joined(listed, a, b, least) }
+  decreases cuts.tree.ranks[a] + cuts.tree.ranks[b]
+
+  if a == b or not holds(cuts.network.edges, a, b, least) { return }
+  (later, earlier) = if cuts.tree.ranks[a] > cuts.tree.ranks[b] { (a, b) } else { (b, a) }
+  prove separates(cuts.tree.side_below(later), a, b)
+  prove cuts.strengths[later] >= least
+  prove listed[cuts.tree.ranks[later] - 1].a == later
+  joined_if_holds(cuts, listed, cuts.tree.parents[later], earlier, least)
+}
+
+proof fn holds_if_joined(cuts: CutTree, listed: [Link], a: Int, b: Int, least: Int) {
+  require cuts.are_links(listed)
+  claim if are_joined(listed, a, b, least) { holds(cuts.network.edges, a, b, least) }
 }
 
 // If every link has at least some strength, then so has every node with the root.
