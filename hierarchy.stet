@@ -2,8 +2,8 @@
 
 part proofs/hierarchy
 
-import graph { UnionFind }
-import ./links { Link }
+import ./joins { Joins }
+import ./links { Link, are_between }
 import ./splits { ascends }
 
 // Two or more nodes that are a group at every threshold above its parent's strength, up to its own.
@@ -25,8 +25,10 @@ pub type Hierarchy { pub readonly groups: List<NestedGroup> }
 
 // Takes the links of a tree on the nodes 0..node_count.
 pub fn of_links(node_count: Size, take links: List<Link>) -> Hierarchy {
+  proved require are_between(links, node_count)
+
   links.sort_by_int(link => link.strength)
-  Joins { of_node, of_link } = take joins(node_count, links)
+  Joins { of_node, of_link } = take joins.of_links(node_count, links)
 
   var groups = List<NestedGroup>(), group_of_link = List<Size>()
   for at, link in links {
@@ -148,29 +150,4 @@ pub spec fn has_member(groups: [NestedGroup], outer: Int, node: Int) -> Bool {
   any inner, group in groups {
     is_within(groups, inner, outer) and any lone in group.lone_nodes { lone == node }
   }
-}
-
-// Adding the links back, strongest first, joins two pieces each time. These are the positions of
-// the link that first joins each node to another, and of the one that next adds to each link's
-// piece.
-type Joins { of_node: List<Size?>, of_link: List<Size?> }
-
-fn joins(node_count: Size, weakest_first: [Link]) -> Joins {
-  var of_node = List<Size?>.filled(node_count, none)
-  var of_link = List<Size?>.filled(weakest_first.size, none)
-  var pieces = UnionFind.new(), latest_link = List<Size?>.filled(node_count, none)
-  for at, link in reverse weakest_first {
-    for end in [link.a, link.b] {
-      if latest_link[pieces.find(end)] is some(inner) {
-        of_link[inner] = at
-      } else {
-        of_node[end] = at
-      }
-    }
-
-    _ = pieces.union(link.a, link.b)
-    latest_link[pieces.find(link.a)] = at
-  }
-
-  Joins { of_node, of_link }
 }

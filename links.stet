@@ -21,3 +21,10 @@ pub spec fn are_joined(links: [Link], a: Int, b: Int, strength: Int) -> Bool {
 pub spec fn is_split_at(links: [Link], at: Int, side: [Bool]) -> Bool {
   every other, link in links { separates(side, link.a, link.b) == (other == at) }
 }
+
+// Each link is between two different nodes of the network.
+pub spec fn are_between(links: [Link], node_count: Int) -> Bool {
+  every link in links {
+    link.a < node_count and link.b < node_count and link.a != link.b
+  }
+}
