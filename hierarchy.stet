@@ -2,9 +2,9 @@
 
 part proofs/hierarchy
 
-import ./joins { Joins }
-import ./links { Link, are_between }
-import ./splits { ascends }
+import ./joins { Joins, are_joins, is_in, piece }
+import ./links { Link, are_between, are_joined }
+import ./splits { ascends, separates }
 
 // Two or more nodes that are a group at every threshold above its parent's strength, up to its own.
 // Other groups are named by their positions in the Hierarchy.
@@ -26,12 +26,15 @@ pub type Hierarchy { pub readonly groups: List<NestedGroup> }
 // Takes the links of a tree on the nodes 0..node_count.
 pub fn of_links(node_count: Size, take links: List<Link>) -> Hierarchy {
   proved require are_between(links, node_count)
+  claim are_groups_of(result.groups, old links, node_count)
 
   links.sort_by_int(link => link.strength)
   Joins { of_node, of_link } = take joins.of_links(node_count, links)
 
   var groups = List<NestedGroup>(), group_of_link = List<Size>()
+  spec var tops = List<Size>()
   for at, link in links {
+    invariant are_made_from(groups, links, of_link, group_of_link, tops)
     invariant are_nested(groups) and group_of_link.size == at
     invariant every group in groups {
       group.lone_nodes.is_empty() and at > 0 and group.strength <= links[at - 1].strength
@@ -44,11 +47,14 @@ pub fn of_links(node_count: Size, take links: List<Link>) -> Hierarchy {
     }
 
     if parent is some(outer) { groups[outer].subgroups.push(groups.size) }
+    spec tops = tops + [at]
     group_of_link.push(groups.size)
     groups.push(NestedGroup { strength: link.strength, parent })
   }
 
   for node, join in of_node {
+    invariant are_made_from(groups, links, of_link, group_of_link, tops)
+    invariant are_placed(groups, of_node[..node], group_of_link)
     invariant are_nested(groups) and has_each_node_once(groups)
     invariant every group in groups {
       every lone in group.lone_nodes { lone < node }
@@ -57,6 +63,8 @@ pub fn of_links(node_count: Size, take links: List<Link>) -> Hierarchy {
     if join is some(at) { groups[group_of_link[at]].lone_nodes.push(node) }
   }
 
+  proof groups_follow_links(Build { groups, links, of_node, of_link, group_of_link, tops })
+  proof order_is_ignored(groups, links, old links, node_count)
   Hierarchy { groups }
 }
 
@@ -149,5 +157,42 @@ pub spec fn is_within(groups: [NestedGroup], inner: Int, outer: Int) -> Bool {
 pub spec fn has_member(groups: [NestedGroup], outer: Int, node: Int) -> Bool {
   any inner, group in groups {
     is_within(groups, inner, outer) and any lone in group.lone_nodes { lone == node }
+  }
+}
+
+// These are the groups that a tree's links give at every threshold, each once.
+pub spec fn are_groups_of(groups: [NestedGroup], links: [Link], node_count: Int) -> Bool {
+  (every at, group in groups {
+    every a: Size {
+      if has_member(groups, at, a) {
+        a < node_count and every b in 0..node_count {
+          has_member(groups, at, b) == are_joined(links, a, b, group.strength)
+        }
+      }
+    }
+  })
+    and (every at, group in groups {
+      any link in links {
+        link.strength == group.strength and has_member(groups, at, link.a)
+      }
+    })
+    and (every link in links {
+      any at, group in groups {
+        link.strength == group.strength and has_member(groups, at, link.a)
+      }
+    })
+    and are_distinct(groups)
+}
+
+// Two groups of one strength have no member in common.
+pub spec fn are_distinct(groups: [NestedGroup]) -> Bool {
+  every at, group in groups {
+    every other in 0..at {
+      every node: Size {
+        if has_member(groups, at, node) and has_member(groups, other, node) {
+          groups[other].strength != group.strength
+        }
+      }
+    }
   }
 }

@@ -1,5 +1,6 @@
 // Laws about what the package's answers mean to a user. This file is only here for its proofs.
 
+import ./hierarchy { has_member }
 import ./links { is_split_at }
 import ./network { is_acceptable }
 import ./splits { holds, is_strength, separates }
@@ -88,4 +89,28 @@ pub fn groups_nest(cuts: CutTree, a: Size, b: Size, low: Int, high: Int) -> Bool
   coarse = cuts.groups(low).group_of
   fine = cuts.groups(high).group_of
   fine[a] != fine[b] or coarse[a] == coarse[b]
+}
+
+// Two nodes share a group at a threshold just if the hierarchy has them together in one that
+// strong.
+pub fn hierarchy_follows_groups(cuts: CutTree, a: Size, b: Size, threshold: Int) -> Bool {
+  require a < cuts.node_count(), b < cuts.node_count(), a != b
+  claim result
+
+  group_of = cuts.groups(threshold).group_of
+  nested = cuts.hierarchy()
+  for at, group in nested.groups {
+    invariant every done in 0..at {
+      not (nested.groups[done].strength >= threshold
+        and has_member(nested.groups, done, a)
+        and has_member(nested.groups, done, b))
+    }
+
+    members = nested.members(at)
+    if group.strength >= threshold and members.has(a) and members.has(b) {
+      return group_of[a] == group_of[b]
+    }
+  }
+
+  group_of[a] != group_of[b]
 }

@@ -4,9 +4,11 @@
 
 pub module
 
+part proofs/weakcut
+
 import ./groups
 import ./gusfield
-import ./hierarchy
+import ./hierarchy { are_distinct, has_member }
 import ./links { are_joined, is_split_at }
 import ./network { Network }
 import ./splits { are_across, capacity_across, capacity_of, holds, is_strength, separates }
@@ -205,7 +207,22 @@ pub fn CutTree.groups(self, threshold: Int) -> Groups {
 }
 
 // Every group of two or more nodes that any threshold gives, and how they nest.
-pub fn CutTree.hierarchy(self) -> Hierarchy { hierarchy.of_links(@node_count(), @links()) }
+pub fn CutTree.hierarchy(self) -> Hierarchy {
+  claim @are_groups(result.groups)
+    and @has_every_group(result.groups)
+    and are_distinct(result.groups)
+  claim every at, group in result.groups { (group.parent is none) == (at == 0) }
+
+  listed = @links()
+  spec given = listed
+  nested = hierarchy.of_links(@node_count(), listed)
+  proof groups_follow_strengths(self, given, nested.groups)
+  prove every at, group in nested.groups { (group.parent is none) == (at == 0) } by {
+    has_one_top(self, nested.groups, at)
+  }
+
+  nested
+}
 
 // For each node, the highest one that it can climb to by links that meet the threshold.
 fn CutTree.leaders(self, threshold: Int) -> List<Size> {
@@ -290,54 +307,36 @@ pub spec fn CutTree.is_cut(self, cut: Cut) -> Bool {
     and capacity_of(@network.edges, cut.edges) == cut.strength
 }
 
-// The list has the link above each node but the root, in the tree's order.
-spec fn CutTree.are_links(self, listed: [Link]) -> Bool {
-  listed.size == max(@tree.order.size - 1, 0) and every at, link in listed {
-    link.a == @tree.order[at + 1]
-      and link.b == @tree.parents[link.a]
-      and link.strength == @strengths[link.a]
+// Each group has just the nodes that hold together at its strength, and two of them have no more.
+pub spec fn CutTree.are_groups(self, nested: [NestedGroup]) -> Bool {
+  (every at, group in nested {
+    every a: Size {
+      if has_member(nested, at, a) {
+        a < @tree.parents.size and every b in 0..@tree.parents.size {
+          has_member(nested, at, b) == holds(@network.edges, a, b, group.strength)
+        }
+      }
+    }
+  })
+    and every at in 0..nested.size {
+      any a in 0..@tree.parents.size {
+        any b in 0..@tree.parents.size { @is_last_shared(nested, at, a, b) }
+      }
+    }
+}
+
+// Any two nodes are in a group that has their strength.
+pub spec fn CutTree.has_every_group(self, nested: [NestedGroup]) -> Bool {
+  every a in 0..@tree.parents.size {
+    every b in 0..@tree.parents.size {
+      a == b or any at in 0..nested.size { @is_last_shared(nested, at, a, b) }
+    }
   }
 }
 
-// Every link on the path between two nodes is a cut between them, so it has their strength or more.
-proof fn joined_if_holds(cuts: CutTree, listed: [Link], a: Int, b: Int, least: Int) {
-  require cuts.are_links(listed), 0 <= a < cuts.node_count(), 0 <= b < cuts.node_count()
-  claim if holds(cuts.network.edges, a, b, least) { are_joined(listed, a, b, least) }
-  decreases cuts.tree.ranks[a] + cuts.tree.ranks[b]
-
-  if a == b or not holds(cuts.network.edges, a, b, least) { return }
-  (later, earlier) = if cuts.tree.ranks[a] > cuts.tree.ranks[b] { (a, b) } else { (b, a) }
-  prove separates(cuts.tree.side_below(later), a, b)
-  prove cuts.strengths[later] >= least
-  prove listed[cuts.tree.ranks[later] - 1].a == later
-  joined_if_holds(cuts, listed, cuts.tree.parents[later], earlier, least)
-}
-
-proof fn holds_if_joined(cuts: CutTree, listed: [Link], a: Int, b: Int, least: Int) {
-  require cuts.are_links(listed)
-  claim if are_joined(listed, a, b, least) { holds(cuts.network.edges, a, b, least) }
-}
-
-// If every link has at least some strength, then so has every node with the root.
-proof fn holds_to_root(cuts: CutTree, node: Int, least: Int) {
-  require 0 <= node < cuts.tree.parents.size
-  require every link, parent in cuts.tree.parents {
-    parent == link or cuts.strengths[link] >= least
-  }
-
-  claim holds(cuts.network.edges, node, cuts.tree.order[0], least)
-  decreases cuts.tree.ranks[node]
-
-  if cuts.tree.ranks[node] > 0 { holds_to_root(cuts, cuts.tree.parents[node], least) }
-}
-
-// Whether a node has no link above it that meets the threshold.
-spec fn CutTree.is_leader(self, node: Int, threshold: Int) -> Bool {
-  0 <= node < @tree.parents.size and (@tree.parents[node] == node or @strengths[node] < threshold)
-}
-
-// The weak link above the later of two leaders cuts it off from the earlier one.
-proof fn leaders_are_apart(cuts: CutTree, a: Int, b: Int, threshold: Int) {
-  require cuts.is_leader(a, threshold), cuts.is_leader(b, threshold)
-  claim a == b or not holds(cuts.network.edges, a, b, threshold)
+pub spec fn CutTree.is_last_shared(self, nested: [NestedGroup], at: Int, a: Int, b: Int) -> Bool {
+  0 <= at < nested.size
+    and has_member(nested, at, a)
+    and has_member(nested, at, b)
+    and is_strength(@network.edges, a, b, nested[at].strength)
 }

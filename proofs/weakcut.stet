@@ -1,0 +1,141 @@
+part of weakcut
+
+// The list has the link above each node but the root, in the tree's order.
+spec fn CutTree.are_links(self, listed: [Link]) -> Bool {
+  listed.size == max(@tree.order.size - 1, 0) and every at, link in listed {
+    link.a == @tree.order[at + 1]
+      and link.b == @tree.parents[link.a]
+      and link.strength == @strengths[link.a]
+  }
+}
+
+// Every link on the path between two nodes is a cut between them, so it has their strength or more.
+proof fn joined_if_holds(cuts: CutTree, listed: [Link], a: Int, b: Int, least: Int) {
+  require cuts.are_links(listed), 0 <= a < cuts.node_count(), 0 <= b < cuts.node_count()
+  claim if holds(cuts.network.edges, a, b, least) { are_joined(listed, a, b, least) }
+  decreases cuts.tree.ranks[a] + cuts.tree.ranks[b]
+
+  if a == b or not holds(cuts.network.edges, a, b, least) { return }
+  (later, earlier) = if cuts.tree.ranks[a] > cuts.tree.ranks[b] { (a, b) } else { (b, a) }
+  prove separates(cuts.tree.side_below(later), a, b)
+  prove cuts.strengths[later] >= least
+  prove listed[cuts.tree.ranks[later] - 1].a == later
+  joined_if_holds(cuts, listed, cuts.tree.parents[later], earlier, least)
+}
+
+proof fn holds_if_joined(cuts: CutTree, listed: [Link], a: Int, b: Int, least: Int) {
+  require cuts.are_links(listed)
+  claim if are_joined(listed, a, b, least) { holds(cuts.network.edges, a, b, least) }
+}
+
+// If every link has at least some strength, then so has every node with the root.
+proof fn holds_to_root(cuts: CutTree, node: Int, least: Int) {
+  require 0 <= node < cuts.tree.parents.size
+  require every link, parent in cuts.tree.parents {
+    parent == link or cuts.strengths[link] >= least
+  }
+
+  claim holds(cuts.network.edges, node, cuts.tree.order[0], least)
+  decreases cuts.tree.ranks[node]
+
+  if cuts.tree.ranks[node] > 0 { holds_to_root(cuts, cuts.tree.parents[node], least) }
+}
+
+// Whether a node has no link above it that meets the threshold.
+spec fn CutTree.is_leader(self, node: Int, threshold: Int) -> Bool {
+  0 <= node < @tree.parents.size and (@tree.parents[node] == node or @strengths[node] < threshold)
+}
+
+// The weak link above the later of two leaders cuts it off from the earlier one.
+proof fn leaders_are_apart(cuts: CutTree, a: Int, b: Int, threshold: Int) {
+  require cuts.is_leader(a, threshold), cuts.is_leader(b, threshold)
+  claim a == b or not holds(cuts.network.edges, a, b, threshold)
+}
+
+proof fn groups_follow_strengths(cuts: CutTree, listed: [Link], nested: [NestedGroup]) {
+  require cuts.are_links(listed), hierarchy.are_groups_of(nested, listed, cuts.node_count())
+  claim cuts.are_groups(nested) and cuts.has_every_group(nested)
+
+  prove every group in nested {
+    every a in 0..cuts.node_count() {
+      every b in 0..cuts.node_count() {
+        are_joined(listed, a, b, group.strength) == holds(cuts.network.edges, a, b, group.strength)
+      }
+    }
+  } by {
+    joined_if_holds(cuts, listed, a, b, group.strength)
+    holds_if_joined(cuts, listed, a, b, group.strength)
+  }
+
+  prove every link in listed {
+    is_strength(cuts.network.edges, link.a, link.b, link.strength)
+  } by {
+    prove separates(cuts.tree.side_below(link.a), link.a, link.b)
+  }
+
+  prove every at, group in nested {
+    every link in listed {
+      if link.strength == group.strength and has_member(nested, at, link.a) {
+        cuts.is_last_shared(nested, at, link.a, link.b)
+      }
+    }
+  }
+
+  prove every a in 0..cuts.node_count() {
+    every b in 0..cuts.node_count() {
+      a == b or any at in 0..nested.size { cuts.is_last_shared(nested, at, a, b) }
+    }
+  } by {
+    if a != b {
+      weakest = weakest_between(cuts, a, b)
+      link = listed[cuts.tree.ranks[weakest] - 1]
+      prove link.a == weakest
+      prove every at, group in nested {
+        if link.strength == group.strength and has_member(nested, at, link.a) {
+          cuts.is_last_shared(nested, at, a, b)
+        }
+      }
+    }
+  }
+}
+
+// The weakest link on the path between two nodes, which has at least that strength with both.
+spec fn weakest_between(cuts: CutTree, a: Int, b: Int) -> Int {
+  require cuts.is_pair(a, b)
+  claim 0 <= result < cuts.node_count()
+    and cuts.tree.ranks[result] > 0
+    and cuts.tree.parts(result, a, b)
+  claim holds(cuts.network.edges, a, result, cuts.strengths[result])
+    and holds(cuts.network.edges, b, result, cuts.strengths[result])
+  decreases cuts.tree.ranks[a] + cuts.tree.ranks[b]
+
+  (later, earlier) = if cuts.tree.ranks[a] > cuts.tree.ranks[b] { (a, b) } else { (b, a) }
+  if cuts.tree.parents[later] == earlier { return later }
+  rest = weakest_between(cuts, cuts.tree.parents[later], earlier)
+  if cuts.strengths[later] <= cuts.strengths[rest] { later } else { rest }
+}
+
+// A member of a group with no parent shares some group with a member of the first.
+proof fn has_one_top(cuts: CutTree, nested: [NestedGroup], top: Int) {
+  require hierarchy.are_nested(nested), hierarchy.has_each_node_once(nested)
+  require cuts.are_groups(nested), cuts.has_every_group(nested), 0 <= top < nested.size
+  claim (nested[top].parent is none) == (top == 0)
+
+  prove nested[0].parent is none
+
+  if nested[top].parent is none {
+    prove every at in 0..nested.size {
+      every node in 0..cuts.node_count() {
+        if has_member(nested, at, node) {
+          has_member(nested, top, node) == hierarchy.is_within(nested, at, top)
+        }
+      }
+    } by {
+      hierarchy.member_is_under_top(nested, at, node, top)
+    }
+
+    prove any a in 0..cuts.node_count() { has_member(nested, top, a) }
+    prove every b in 0..cuts.node_count() { has_member(nested, top, b) }
+    prove any b in 0..cuts.node_count() { has_member(nested, 0, b) }
+  }
+}
