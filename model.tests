@@ -77,6 +77,21 @@ pub fn Sample.max_flow(self, a: Int, b: Int) -> i128 {
   }
 }
 
+// For each pair, its strength and the nodes that hold together with it at that strength. They're
+// sorted, with no repeats.
+pub fn Sample.nested_groups(self) -> List<(i128, List<Size>)> {
+  nodes = List.filled_by(@node_count, node => Size(node))
+  var groups = Set<(i128, List<Size>)>()
+  for a in nodes {
+    strengths = nodes.map(b => @max_flow(a, b))
+    for b in a + 1..@node_count {
+      groups.add((strengths[b], nodes.filter(node => node == a or strengths[node] >= strengths[b])))
+    }
+  }
+
+  groups.keys().sorted()
+}
+
 // Every two different nodes, in both orders.
 pub fn Sample.pairs(self) -> List<(Int, Int)> {
   var pairs = List<(Int, Int)>()

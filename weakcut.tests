@@ -209,6 +209,14 @@ test "at any threshold, the hierarchy has the same groups as asking for that thr
   }
 }
 
+test "the hierarchy has the groups that plain flows give, each with its least strength" {
+  given = shaped(each(0..3), 14, each(Shape.all), each(Capacities.all))
+  nested = tree_of(given).hierarchy()
+  found =
+    List.filled_by(nested.groups.size, at => (i128(nested.groups[at].strength), nested.members(at)))
+  expect found.sorted() == given.nested_groups()
+}
+
 test "a subgroup is stronger than its parent, and the groups are in order of strength" {
   nested = tree_of(sample(each(0..100), 25)).hierarchy().groups
   expect nested.map(group => group.strength).is_sorted()
