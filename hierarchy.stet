@@ -25,7 +25,8 @@ pub type Hierarchy { pub readonly groups: List<NestedGroup> }
 
 // Takes the links of a tree on the nodes 0..node_count.
 pub fn of_links(node_count: Size, take links: List<Link>) -> Hierarchy {
-  proved require are_between(links, node_count)
+  proved require are_between(links, node_count) and node_count <= joins.most_nodes
+  claim never panics
   claim are_groups_of(result.groups, old links, node_count)
 
   links.sort_by_int(link => link.strength)

@@ -3,12 +3,16 @@
 import graph { UnionFind }
 import ./links { Link, are_between }
 
+// This is as many as a UnionFind holds.
+pub const most_nodes = 1 << 32
+
 // The positions of the link that first joins each node to another, and of the one that next adds to
 // each link's piece.
 pub data Joins { of_node: List<Size?>, of_link: List<Size?> }
 
 pub fn of_links(node_count: Size, weakest_first: [Link]) -> Joins {
-  proved require are_between(weakest_first, node_count)
+  proved require are_between(weakest_first, node_count) and node_count <= most_nodes
+  claim never panics
   claim result.of_node.size == node_count and result.of_link.size == weakest_first.size
   claim are_joins(weakest_first, 0, result.of_node, result.of_link)
 

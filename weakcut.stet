@@ -9,6 +9,7 @@ part proofs/weakcut
 import ./groups
 import ./gusfield
 import ./hierarchy { are_distinct, has_member }
+import ./joins
 import ./links { are_joined, is_split_at }
 import ./network { Network }
 import ./splits { are_across, capacity_across, capacity_of, holds, is_strength, separates }
@@ -113,6 +114,8 @@ pub fn CutTree.node_count(self) -> Size { @network.node_count() }
 
 // The tree's links, which connect all the nodes. Pieces of the network are joined at strength 0.
 pub fn CutTree.links(self) -> List<Link> {
+  claim never panics
+  claim terminates
   claim result.size == max(@node_count() - 1, 0)
   claim every link in result {
     @is_pair(link.a, link.b) and is_strength(@network.edges, link.a, link.b, link.strength)
@@ -154,6 +157,8 @@ pub fn CutTree.links(self) -> List<Link> {
 // The least capacity that has to fail for a and b to lose touch. It takes time in proportion to
 // their path in the tree.
 pub fn CutTree.strength(self, a: Int, b: Int) -> Int fails PairError {
+  claim never panics
+  claim terminates
   claim fails == not @is_pair(a, b)
   claim if succeeds { is_strength(@network.edges, a, b, result) }
   claim if succeeds { @is_least_on_path(a, b, result) }
@@ -164,6 +169,8 @@ pub fn CutTree.strength(self, a: Int, b: Int) -> Int fails PairError {
 // A weakest cut between a and b, whose `side` is true for a. It takes time in proportion to the
 // size of the network.
 pub fn CutTree.cut(self, a: Int, b: Int) -> Cut fails PairError {
+  claim never panics
+  claim terminates
   claim fails == not @is_pair(a, b)
   claim if succeeds { @is_cut(result) and result.side[a] and not result.side[b] }
   claim if succeeds { is_strength(@network.edges, a, b, result.strength) }
@@ -175,6 +182,8 @@ pub fn CutTree.cut(self, a: Int, b: Int) -> Cut fails PairError {
 
 // The weakest cut between any two nodes, or none if the network doesn't have two.
 pub fn CutTree.weakest_cut(self) -> Cut? {
+  claim never panics
+  claim terminates
   claim (result is none) == (@node_count() < 2)
   claim if result is some(cut) { @is_cut(cut) and cut.side.has(true) and cut.side.has(false) }
   claim if result is some(cut) {
@@ -196,6 +205,8 @@ pub fn CutTree.weakest_cut(self) -> Cut? {
 // Divides the nodes so that two share a group exactly when their strength is at least the
 // threshold. It takes time in proportion to the number of nodes.
 pub fn CutTree.groups(self, threshold: Int) -> Groups {
+  claim never panics
+  claim terminates
   claim result.group_of.size == @node_count()
     and groups.lists_members(result.group_of, result.members)
   claim groups.are_in_order(result.members)
@@ -208,6 +219,9 @@ pub fn CutTree.groups(self, threshold: Int) -> Groups {
 
 // Every group of two or more nodes that any threshold gives, and how they nest.
 pub fn CutTree.hierarchy(self) -> Hierarchy {
+  require @node_count() <= joins.most_nodes
+  claim never panics
+  claim terminates
   claim @are_groups(result.groups)
     and @has_every_group(result.groups)
     and are_distinct(result.groups)
