@@ -1,11 +1,9 @@
 // Finds a maximum flow by Dinic's algorithm. A search only touches the nodes that it reaches, so a
 // flow between close nodes costs little however large the network is.
 
+import ./arcs { Arc, Arcs }
 import ./flow { Flow }
 import ./network { Network }
-
-// An edge, as seen from one of its ends. `direction` is 1 from its node a, and -1 from its node b.
-type Arc { to: Size, edge: Size, capacity: Int, direction: Int }
 
 // A breadth-first search from one end of the flow.
 type Front {
@@ -23,9 +21,7 @@ const from_sink = 1
 const unreached = 0
 
 pub type Search {
-  // The arcs out of a node are arcs[starts[node]..starts[node + 1]].
-  arcs: List<Arc>,
-  starts: List<Size>,
+  pub readonly arcs: Arcs,
   fronts: [Front; 2],
   // Levels count up from 1 at the source, and down from -1 at the sink.
   levels: List<Int>,
@@ -34,22 +30,8 @@ pub type Search {
 }
 
 pub fn Search.new(network: Network) -> Search {
-  var arcs_by_node = List.filled(network.node_count(), List<Arc>())
-  for at, edge in network.edges {
-    if edge.a == edge.b or edge.capacity == 0 { continue }
-    arcs_by_node[edge.a].push(Arc { to: edge.b, edge: at, capacity: edge.capacity, direction: 1 })
-    arcs_by_node[edge.b].push(Arc { to: edge.a, edge: at, capacity: edge.capacity, direction: -1 })
-  }
-
-  var arcs = List<Arc>(), starts: List<Size> = [0]
-  for from_node in arcs_by_node {
-    arcs.extend(from_node)
-    starts.push(arcs.size)
-  }
-
   Search {
-    arcs,
-    starts,
+    arcs: Arcs.new(network),
     fronts: [Front { sign: 1 }, Front { sign: -1 }],
     levels: List.filled(network.node_count(), unreached),
     next_arcs: List.filled(network.node_count(), Size(0)),
@@ -114,8 +96,8 @@ fn Search.advance(edit self, turn: Size, flow: Flow, is_sink: fn(Size) -> Bool) 
   var has_path = false
   for at in @fronts[turn].next..level_end {
     node = @fronts[turn].nodes[at]
-    for position in @starts[node]..@starts[node + 1] {
-      arc = @arcs[position]
+    for position in @arcs.starts[node]..@arcs.starts[node + 1] {
+      arc = @arcs.all[position]
       if @levels[arc.to] * sign > 0 or arc.carried(flow) * sign >= arc.capacity { continue }
       if @levels[arc.to] == unreached {
         @reach(turn, arc.to, @levels[node] + sign)
@@ -132,9 +114,9 @@ fn Search.advance(edit self, turn: Size, flow: Flow, is_sink: fn(Size) -> Bool) 
 
 fn Search.reach(edit self, turn: Size, node: Size, level: Int) {
   @fronts[turn].nodes.push(node)
-  @fronts[turn].arc_count += @starts[node + 1] - @starts[node]
+  @fronts[turn].arc_count += @arcs.starts[node + 1] - @arcs.starts[node]
   @levels[node] = level
-  @next_arcs[node] = @starts[node]
+  @next_arcs[node] = @arcs.starts[node]
 }
 
 // Sends flow along paths that go one level further at each step, until none of them has room.
@@ -165,8 +147,8 @@ fn Search.fill_levels(edit self, edit flow: Flow, is_sink: fn(Size) -> Bool) {
 }
 
 fn Search.next_step(edit self, node: Size, flow: Flow) -> Arc? {
-  while @next_arcs[node] < @starts[node + 1] {
-    arc = @arcs[@next_arcs[node]]
+  while @next_arcs[node] < @arcs.starts[node + 1] {
+    arc = @arcs.all[@next_arcs[node]]
     if is_next_level(@levels[node], @levels[arc.to]) and arc.has_room(flow) { return arc }
     @next_arcs[node] += 1
   }
@@ -176,13 +158,3 @@ fn Search.next_step(edit self, node: Size, flow: Flow) -> Arc? {
 
 // A path climbs the source's levels, crosses to the sink's, and climbs those.
 fn is_next_level(from: Int, to: Int) -> Bool { to == from + 1 or to < 0 < from }
-
-fn Arc.carried(self, flow: Flow) -> Int { flow.carried[@edge] * @direction }
-
-fn Arc.has_room(self, flow: Flow) -> Bool { @carried(flow) < @capacity }
-
-// An arc that carries flow backward has room for up to twice its capacity, which may not fit in an
-// Int, so the room is only worked out where it's below the limit.
-fn Arc.room_up_to(self, limit: Int, flow: Flow) -> Int {
-  if @carried(flow) > @capacity - limit { @capacity - @carried(flow) } else { limit }
-}

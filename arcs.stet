@@ -1,0 +1,89 @@
+// The edges at each node, laid out for the search. Those that can't carry any flow are left out.
+
+import ./flow { Flow }
+import ./network { Edge, Network }
+
+// An edge, as seen from one of its ends. `direction` is 1 from its node a, and -1 from its node b.
+pub data Arc { to: Size, edge: Size, capacity: Int, direction: Int }
+
+// The arcs out of a node are all[starts[node]..starts[node + 1]].
+pub type Arcs {
+  pub readonly network: read Network,
+  pub readonly all: List<Arc>,
+  pub readonly starts: List<Size>,
+}
+  claim @starts.size == @network.node_count() + 1 and are_laid_out(@network.edges, @all, @starts)
+
+pub fn Arcs.new(network: Network) -> Arcs {
+  claim identical(result.network, network)
+  claim never panics
+
+  var arcs_by_node = List.filled(network.node_count(), List<Arc>())
+  for at, edge in network.edges {
+    invariant arcs_by_node.size == network.node_count()
+    invariant every node, arcs in arcs_by_node { are_arcs_from(network.edges, at, node, arcs) }
+
+    if edge.a == edge.b or edge.capacity == 0 { continue }
+    arcs_by_node[edge.a].push(Arc { to: edge.b, edge: at, capacity: edge.capacity, direction: 1 })
+    arcs_by_node[edge.b].push(Arc { to: edge.a, edge: at, capacity: edge.capacity, direction: -1 })
+  }
+
+  var all = List<Arc>(), starts: List<Size> = [0]
+  for node, from_node in arcs_by_node {
+    invariant starts.size == node + 1 and are_laid_out(network.edges, all, starts)
+
+    all.extend(from_node)
+    starts.push(all.size)
+  }
+
+  Arcs { network, all, starts }
+}
+
+pub fn Arc.carried(self, flow: Flow) -> Int { flow.carried[@edge] * @direction }
+
+pub fn Arc.has_room(self, flow: Flow) -> Bool { @carried(flow) < @capacity }
+
+// An arc that carries flow backward has room for up to twice its capacity, which may not fit in an
+// Int, so the room is only worked out where it's below the limit.
+pub fn Arc.room_up_to(self, limit: Int, flow: Flow) -> Int {
+  if @carried(flow) > @capacity - limit { @capacity - @carried(flow) } else { limit }
+}
+
+pub spec fn Arc.is_from(self, edges: [Edge], node: Int) -> Bool {
+  @edge < edges.size
+    and @to != node
+    and @capacity == edges[@edge].capacity
+    and @capacity > 0
+    and ((@direction == 1 and edges[@edge].a == node and edges[@edge].b == @to)
+      or (@direction == -1 and edges[@edge].b == node and edges[@edge].a == @to))
+}
+
+pub spec fn can_carry_from(edge: Edge, node: Int) -> Bool {
+  (edge.a == node) != (edge.b == node) and edge.capacity > 0
+}
+
+// These are arcs out of a node, and there's one for each of the first `count` edges that needs one.
+spec fn are_arcs_from(edges: [Edge], count: Int, node: Int, arcs: [Arc]) -> Bool {
+  (every arc in arcs { arc.is_from(edges, node) }) and every at, edge in edges {
+    if at < count and can_carry_from(edge, node) {
+      any arc in arcs { arc.edge == at }
+    }
+  }
+}
+
+pub spec fn are_laid_out(edges: [Edge], all: [Arc], starts: [Size]) -> Bool {
+  (every start in starts { start <= all.size })
+    and starts.size > 0
+    and starts[starts.size - 1] == all.size
+    and every node in 0..starts.size - 1 {
+      starts[node] <= starts[node + 1]
+        and (every position in starts[node]..starts[node + 1] {
+          all[position].is_from(edges, node)
+        })
+        and every at, edge in edges {
+          if can_carry_from(edge, node) {
+            any position in starts[node]..starts[node + 1] { all[position].edge == at }
+          }
+        }
+    }
+}
