@@ -58,23 +58,30 @@ The time for a long, thin network grows with the square of its length. A single 
 takes 10 to 20 s.
 
 ## What's proved
-A *split* is any way to put the nodes on two sides. splits.stet has the definitions. For any tree that
-`CutTree.new` returns:
-- A strength is exactly the least capacity across any split that separates the pair, and is the
-  smallest value on their path in the tree.
-- A pair's cut has just the edges across such a split, and their capacities add up to the strength. No
-  route between the two is left once those edges are removed.
+A *split* is any way to put the nodes on two sides. splits.stet and links.stet have the definitions.
+For any tree that `CutTree.new` returns:
+- A strength is exactly the least capacity across any split that separates the pair.
+- `links()` is a tree on all the nodes. The smallest value on its path between two nodes is their
+  strength, and removing a link leaves the two sides of a weakest cut between its ends.
+- A pair's cut has just the edges across a weakest split, in ascending order, and their capacities add
+  up to the strength. No route between the two is left once those edges are removed.
 - The weakest cut overall has nodes on both sides, and no split of the network has less capacity.
+- The same list of edges always gives the same cuts, even where several tie.
 - Two nodes share a group exactly when their strength meets the threshold, so raising the threshold
-  only splits groups.
+  only splits groups. No group is empty or has a node twice, and groups and members are in order.
+- The hierarchy has just the groups of two or more nodes that any threshold gives, each once and with
+  its least strength. They're weakest first, and each but the first is inside a weaker parent that
+  lists it. `members` lists a group's nodes in ascending order.
 - A network or a question is refused only for the reasons in the table, and always for those.
+- Every question ends without a panic, unless it asks for the members of a group that isn't there, or
+  for the hierarchy of more than 2^32 nodes.
 
 **These rest on checks that run on every build.** The search for flows and cuts isn't proved. Each
 path that it finds is checked against the capacities, each link that moves against the cut that moves
 it, and each finished link against the capacity of its own cut. It's proved that a tree which passes
 gives the answers above, so a bug in the search would panic or hang, and couldn't give a wrong answer.
 
-**Only tested:** that every call finishes without a panic, `hierarchy()`, the list that `links()`
-returns, the order of groups and their members, and which reason a refusal gives. The tests compare
-small networks with a model that tries every split, and larger ones with the graph library's flows.
-test/large.stet builds networks of 20,000 nodes.
+**Only tested:** that building a tree ends without a panic, and which reason a refusal gives. The
+tests compare small networks with a model that tries every split, and those of up to 500 nodes with
+plain flows, in six shapes and with capacities up to the limit of an Int. test/large.stet builds
+networks of 20,000 nodes.
