@@ -86,6 +86,29 @@ pub proof fn no_cut_is_below(flow: Flow, side: List<Bool>) {
   leaving_fits(flow.network.edges, flow.carried, side, flow.source)
 }
 
+// Whether an edge leads from one node to another, and could carry more that way.
+pub spec fn Flow.has_room(self, at: Int, from: Int, to: Int) -> Bool {
+  if not 0 <= at < @network.edges.size or from == to { return false }
+  edge = @network.edges[at]
+  (edge.a == from and edge.b == to and @carried[at] < edge.capacity)
+    or (edge.b == from and edge.a == to and -@carried[at] < edge.capacity)
+}
+
+pub spec fn Flow.can_pass(self, from: Int, to: Int) -> Bool {
+  any at in 0..@network.edges.size { @has_room(at, from, to) }
+}
+
+// The side has the source, and no more can flow out of it.
+pub spec fn Flow.is_blocked_in(self, side: [Size]) -> Bool {
+  side.has(@source) and every from in side {
+    from < @network.node_count() and every to in 0..@network.node_count() {
+      if @can_pass(from, to) {
+        any node in side { node == to }
+      }
+    }
+  }
+}
+
 pub spec fn encloses(side: [Bool], source: Int, ends: [Size]) -> Bool {
   every end in ends { separates(side, source, end) }
 }

@@ -21,9 +21,7 @@ pub type Links {
 pub fn find_links(network: Network) -> Links {
   claim identical(result.network, network)
 
-  // Taking the best connected nodes first gives each later flow many sinks (see `is_tied`).
-  var order = List.filled_by(network.node_count(), node => Size(node))
-  order.sort_by_int(node => -network.degrees[node])
+  order = best_connected_first(network)
   root = order.first() else return Links { network, parents: [], strengths: [] }
   var links = Links {
     network,
@@ -32,7 +30,18 @@ pub fn find_links(network: Network) -> Links {
   }
 
   var search = Search.new(network), flow = Flow.new(network)
-  for node in order[1..] {
+  for turn in 1..order.size {
+    invariant identical(links.network, network)
+      and identical(search.arcs.network, network)
+      and identical(flow.network, network)
+
+    // A node has no children until it has had its turn.
+    invariant every other, parent in links.parents {
+      order[..turn].has(parent) and (parent == other) == (other == root)
+    }
+
+    node = order[turn]
+    prove not order[..turn].has(node)
     parent = links.parents[node]
     degree = network.degrees[node]
     flow.restart(node)
@@ -59,6 +68,16 @@ pub fn find_links(network: Network) -> Links {
   links
 }
 
+// Taking the nodes in this order gives each later flow many sinks (see `is_tied`).
+fn best_connected_first(network: Network) -> List<Size> {
+  claim result.size == network.node_count() and result.all_distinct(node => node)
+  claim every node in result { node < result.size }
+
+  var order = List.filled_by(network.node_count(), node => Size(node))
+  order.sort_by_int(node => -network.degrees[node])
+  order
+}
+
 // Whether it's known already that no cut below this strength separates a from b.
 //
 // No flow exceeds its source's degree, so a node that's tied that strongly to the sink can be a
@@ -75,10 +94,24 @@ fn Links.is_tied(self, a: Size, b: Size, strength: Int) -> Bool {
 fn Links.split(edit self, node: Size, strength: Int, side: [Size]) {
   proved require node < @parents.size and holds(@network.edges, node, @parents[node], strength)
   claim identical(@network, old @network)
+  proved require every other in side { other < @parents.size }
+  proved require @parents[node] < @parents.size
+    and not side.has(@parents[node])
+    and @parents[node] != node
+  claim every other, parent in @parents { parent == parent_after(old @parents, node, side, other) }
 
   parent = @parents[node]
   @strengths[node] = strength
-  for other in side {
+  for at, other in side {
+    invariant every moved, above in @parents {
+      above
+        == if moved != node and (old @parents)[moved] == parent and side[..at].has(moved) {
+          node
+        } else {
+          (old @parents)[moved]
+        }
+    }
+
     if other != node and @parents[other] == parent {
       confirm_within(@strengths[other], strength)
       @parents[other] = node
@@ -97,4 +130,19 @@ fn Links.split(edit self, node: Size, strength: Int, side: [Size]) {
 // A link that moves across a cut keeps its strength, which is only sound if the cut is as strong.
 fn confirm_within(link_strength: Int, cut_strength: Int) {
   if link_strength > cut_strength { panic("a cut can't be weaker than a link that it separates") }
+}
+
+spec fn parent_after(parents: [Size], node: Int, side: [Size], other: Int) -> Int {
+  require 0 <= node < parents.size, parents[node] < parents.size, 0 <= other < parents.size
+
+  parent = parents[node]
+  if other == node {
+    return if side.has(parents[parent]) { parents[parent] } else { parent }
+  }
+
+  if other == parent {
+    return if side.has(parents[parent]) { node } else { parents[parent] }
+  }
+
+  if parents[other] == parent and side.has(other) { node } else { parents[other] }
 }

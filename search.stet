@@ -1,6 +1,8 @@
 // Finds a maximum flow by Dinic's algorithm. A search only touches the nodes that it reaches, so a
 // flow between close nodes costs little however large the network is.
 
+part proofs/search
+
 import ./arcs { Arc, Arcs }
 import ./flow { Flow }
 import ./network { Network }
@@ -28,8 +30,15 @@ pub type Search {
   // For each node that was reached, its first arc that may still lead to a sink.
   next_arcs: List<Size>,
 }
+  claim @levels.size == @arcs.network.node_count() and @next_arcs.size == @levels.size
+  claim @fronts[from_source].sign == 1 and @fronts[from_sink].sign == -1
+  claim @fronts[from_source].agrees_with(@levels, @arcs.starts)
+    and @fronts[from_sink].agrees_with(@levels, @arcs.starts)
 
 pub fn Search.new(network: Network) -> Search {
+  claim identical(result.arcs.network, network)
+  claim never panics
+
   Search {
     arcs: Arcs.new(network),
     fronts: [Front { sign: 1 }, Front { sign: -1 }],
@@ -49,20 +58,30 @@ pub fn Search.maximize(
   sink: Size,
   is_sink: fn(Size) -> Bool,
 ) -> List<Size> {
+  proved require identical(@arcs.network, flow.network)
+    and flow.source < @levels.size
+    and sink < @levels.size
+  proved require is_sink(sink) and not is_sink(flow.source)
   claim flow.source == old flow.source and identical(flow.network, old flow.network)
+  claim identical(@arcs, old @arcs)
+  claim flow.is_blocked_in(result) and not result.has(sink)
 
   loop {
-    for edit front in @fronts {
-      for node in front.nodes { @levels[node] = unreached }
-      front.nodes.clear()
-      (front.next, front.arc_count) = (0, 0)
-    }
+    invariant identical(@arcs, old @arcs)
+      and flow.source == old flow.source
+      and identical(flow.network, old flow.network)
 
+    @clear()
     @reach(from_source, flow.source, 1)
     @reach(from_sink, sink, -1)
 
     // One side of a cut is usually tiny. Taking turns finds it without searching the other side.
     loop {
+      invariant identical(@arcs, old @arcs) and @has_levels(flow, sink)
+      invariant @has_followed(from_source, @fronts[from_source].next, flow)
+        and @has_followed(from_sink, @fronts[from_sink].next, flow)
+      decreases 2 * @levels.size - @fronts[from_source].next - @fronts[from_sink].next
+
       turn = if @fronts[from_source].arc_count <= @fronts[from_sink].arc_count {
         from_source
       } else {
@@ -70,15 +89,43 @@ pub fn Search.maximize(
       }
 
       if @fronts[turn].next == @fronts[turn].nodes.size { return @source_side(turn) }
-      if @advance(turn, flow, is_sink) { break }
+      if @advance(turn, flow, proof_only(sink), is_sink) { break }
     }
 
     @fill_levels(edit flow, is_sink)
   }
 }
 
+// Forgets the nodes that have been reached, in time that doesn't depend on the others.
+fn Search.clear(edit self) {
+  claim identical(@arcs, old @arcs)
+  claim every level in @levels { level == unreached }
+  claim @fronts[from_source].next == 0 and @fronts[from_sink].next == 0
+  claim never panics
+
+  @fronts[from_source].clear(edit @levels)
+  @fronts[from_sink].clear(edit @levels)
+}
+
+fn Front.clear(edit self, edit levels: List<Int>) {
+  proved require every node in @nodes { node < levels.size }
+  claim identical(self, Front { sign: old @sign }) and levels.size == old levels.size
+  claim every node, level in levels {
+    level == if (old @nodes).has(node) { unreached } else { (old levels)[node] }
+  }
+
+  for node in @nodes { levels[node] = unreached }
+  @nodes.clear()
+  (@next, @arc_count) = (0, 0)
+}
+
 // A front that has nowhere left to go has reached all of its own side.
 fn Search.source_side(self, stuck: Size) -> List<Size> {
+  claim every node in result { node < @levels.size }
+  claim every node, level in @levels {
+    result.has(node) == if stuck == from_source { level > 0 } else { level >= 0 }
+  }
+
   if stuck == from_source { return @fronts[from_source].nodes }
   var side = List<Size>()
   for node, level in @levels {
@@ -90,14 +137,45 @@ fn Search.source_side(self, stuck: Size) -> List<Size> {
 
 // Takes a front one level further along the arcs that have room, and says whether there's now a
 // path from the source to a sink.
-fn Search.advance(edit self, turn: Size, flow: Flow, is_sink: fn(Size) -> Bool) -> Bool {
+fn Search.advance(
+  edit self,
+  turn: Size,
+  flow: Flow,
+  sink: ProofOnly<Size>,
+  is_sink: fn(Size) -> Bool,
+) -> Bool {
+  proved require turn < 2 and @has_levels(flow, sink)
+  proved require @has_followed(from_source, @fronts[from_source].next, flow)
+    and @has_followed(from_sink, @fronts[from_sink].next, flow)
+  claim identical(@arcs, old @arcs) and @has_levels(flow, sink)
+  claim @fronts[turn].next == old @fronts[turn].nodes.size
+    and identical(@fronts[1 - turn], old @fronts[1 - turn])
+  claim if result {
+    @has_path(flow, is_sink)
+  } else {
+    @has_followed(from_source, @fronts[from_source].next, flow)
+      and @has_followed(from_sink, @fronts[from_sink].next, flow)
+  }
+
   sign = @fronts[turn].sign
   level_end = @fronts[turn].nodes.size
   var has_path = false
   for at in @fronts[turn].next..level_end {
+    invariant @has_grown_from(old self, turn) and @has_levels(flow, sink)
+    invariant if has_path { @has_path(flow, is_sink) } else { @has_followed(turn, at, flow) }
+
     node = @fronts[turn].nodes[at]
     for position in @arcs.starts[node]..@arcs.starts[node + 1] {
+      invariant @has_grown_from(old self, turn) and @has_levels(flow, sink)
+      invariant if has_path { @has_path(flow, is_sink) } else { @has_followed(turn, at, flow) }
+      invariant has_path or every done in @arcs.starts[node]..position {
+        @fronts[turn].has(@levels[@arcs.all[done].to])
+          or not @fronts[turn].can_follow(@arcs.all[done].edge, node, @arcs.all[done].to, flow)
+      }
+
       arc = @arcs.all[position]
+      prove (arc.carried(flow) * sign < arc.capacity)
+        == @fronts[turn].can_follow(arc.edge, node, arc.to, flow)
       if @levels[arc.to] * sign > 0 or arc.carried(flow) * sign >= arc.capacity { continue }
       if @levels[arc.to] == unreached {
         @reach(turn, arc.to, @levels[node] + sign)
@@ -113,6 +191,14 @@ fn Search.advance(edit self, turn: Size, flow: Flow, is_sink: fn(Size) -> Bool) 
 }
 
 fn Search.reach(edit self, turn: Size, node: Size, level: Int) {
+  proved require turn < 2 and node < @levels.size and @levels[node] == unreached
+  proved require @fronts[turn].has(level) and level.abs() <= @fronts[turn].nodes.size + 1
+  claim @has_grown_from(old self, turn) and @levels == (old @levels).with_item_at(node, level)
+  claim @fronts[turn].nodes == old @fronts[turn].nodes + [node]
+  claim @next_arcs == (old @next_arcs).with_item_at(node, @arcs.starts[node])
+  claim never panics
+
+  proof fit_in_network(@fronts[turn].nodes + [node], @arcs)
   @fronts[turn].nodes.push(node)
   @fronts[turn].arc_count += @arcs.starts[node + 1] - @arcs.starts[node]
   @levels[node] = level
@@ -121,6 +207,7 @@ fn Search.reach(edit self, turn: Size, node: Size, level: Int) {
 
 // Sends flow along paths that go one level further at each step, until none of them has room.
 fn Search.fill_levels(edit self, edit flow: Flow, is_sink: fn(Size) -> Bool) {
+  claim identical(@arcs, old @arcs)
   claim flow.source == old flow.source and identical(flow.network, old flow.network)
 
   var path = List<Arc>(), edges = List<Size>()

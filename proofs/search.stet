@@ -1,0 +1,111 @@
+part of search
+
+// Whether a node at this level has been reached by this front.
+spec fn Front.has(self, level: Int) -> Bool {
+  if @sign > 0 { level > 0 } else { level < 0 }
+}
+
+// A front lists just the nodes that have its levels, once each, and counts their arcs.
+spec fn Front.agrees_with(self, levels: [Int], starts: [Size]) -> Bool {
+  @next <= @nodes.size <= levels.size
+    and @nodes.all_distinct(node => node)
+    and (every node in @nodes { node < levels.size and @has(levels[node]) })
+    and (every node, level in levels {
+      if @has(level) {
+        level.abs() <= @nodes.size and any listed in @nodes { listed == node }
+      }
+    })
+    and @arc_count == @nodes.sum(node => arcs_at(starts, node))
+}
+
+spec fn arcs_at(starts: [Size], node: Int) -> Int {
+  if 0 <= node < starts.size - 1 { starts[node + 1] - starts[node] } else { 0 }
+}
+
+// The front from the sink follows edges against the flow.
+spec fn Front.can_follow(self, edge: Int, from: Int, to: Int, flow: Flow) -> Bool {
+  if @sign > 0 { flow.has_room(edge, from, to) } else { flow.has_room(edge, to, from) }
+}
+
+// One front has reached more nodes, and nothing else has changed.
+spec fn Search.has_grown_from(self, before: Search, turn: Int) -> Bool {
+  0 <= turn < 2
+    and identical(@arcs, before.arcs)
+    and identical(@fronts[1 - turn], before.fronts[1 - turn])
+    and @fronts[turn].next == before.fronts[turn].next
+    and before.fronts[turn].nodes.is_prefix_of(@fronts[turn].nodes)
+    and every node, level in before.levels { level == unreached or @levels[node] == level }
+}
+
+// Each node that was reached can get flow from the level before it, or on the sink's side, pass
+// flow to the level after it. None of its arcs has been tried yet.
+spec fn Search.has_levels(self, flow: Flow, sink: Int) -> Bool {
+  identical(@arcs.network, flow.network)
+    and flow.source < @levels.size
+    and @levels[flow.source] == 1
+    and 0 <= sink < @levels.size
+    and @levels[sink] == -1
+    and (every node, level in @levels {
+      if level > 0 and node != flow.source {
+        level > 1
+          and any from, before in @levels { before == level - 1 and flow.can_pass(from, node) }
+      }
+    })
+    and (every node, level in @levels {
+      if level < 0 and node != sink {
+        level < -1 and any to, after in @levels { after == level + 1 and flow.can_pass(node, to) }
+      }
+    })
+    and every node, level in @levels {
+      level == unreached or @next_arcs[node] == @arcs.starts[node]
+    }
+}
+
+// A front has reached all that it could from its first `count` nodes.
+spec fn Search.has_followed(self, turn: Int, count: Int, flow: Flow) -> Bool {
+  0 <= turn < 2 and every at, node in @fronts[turn].nodes {
+    every to, level in @levels {
+      every edge in 0..flow.network.edges.size {
+        if at < count and @fronts[turn].can_follow(edge, node, to, flow) {
+          @fronts[turn].has(level)
+        }
+      }
+    }
+  }
+}
+
+// The front from the source has reached a sink, or can pass flow to the other front.
+spec fn Search.has_path(self, flow: Flow, is_sink: fn(Size) -> Bool) -> Bool {
+  any node, level in @levels {
+    level > 0
+      and (is_sink(node) or any to, after in @levels { after < 0 and flow.can_pass(node, to) })
+  }
+}
+
+// Nodes that are all different can't outnumber the network's, and nor can their arcs.
+proof fn fit_in_network(nodes: [Size], arcs: Arcs) {
+  require nodes.all_distinct(node => node), every node in nodes { node < arcs.network.node_count() }
+  claim nodes.size <= arcs.network.node_count()
+  claim nodes.sum(node => arcs_at(arcs.starts, node)) <= arcs.all.size
+
+  pigeonhole_in_range(nodes, node => node, 0, arcs.network.node_count())
+  arcs_below(nodes, arcs, arcs.network.node_count())
+}
+
+proof fn arcs_below(nodes: [Size], arcs: Arcs, end: Int) {
+  require nodes.all_distinct(node => node), 0 <= end < arcs.starts.size
+  claim nodes.sum(node => if node < end { arcs_at(arcs.starts, node) } else { 0 })
+    <= arcs.starts[end]
+  decreases end
+
+  if end == 0 { return }
+  arcs_below(nodes, arcs, end - 1)
+  if nodes.find_where(node => node == end - 1) is some(at) {
+    sum_differs_at(
+      nodes,
+      at,
+      node => if node < end { arcs_at(arcs.starts, node) } else { 0 },
+      node => if node < end - 1 { arcs_at(arcs.starts, node) } else { 0 },
+    )
+  }
+}
