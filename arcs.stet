@@ -1,6 +1,6 @@
 // The edges at each node, laid out for the search. Those that can't carry any flow are left out.
 
-import ./flow { Flow }
+import ./flow { Flow, end_of }
 import ./network { Edge, Network }
 
 // An edge, as seen from one of its ends. `direction` is 1 from its node a, and -1 from its node b.
@@ -47,6 +47,79 @@ pub fn Arc.has_room(self, flow: Flow) -> Bool { @carried(flow) < @capacity }
 // Int, so the room is only worked out where it's below the limit.
 pub fn Arc.room_up_to(self, limit: Int, flow: Flow) -> Int {
   if @carried(flow) > @capacity - limit { @capacity - @carried(flow) } else { limit }
+}
+
+// Sends as much along a path as it has room for, and returns the position of the first arc that's
+// then full. `edges` is only there to save allocating a list for each path.
+pub fn fill(path: [Arc], edit flow: Flow, edit edges: List<Size>) -> Size {
+  proved require flow.source < flow.network.node_count()
+    and is_path(flow.network.edges, flow.source, path)
+  proved require path.size > 0 and every arc in path { arc.room(flow) > 0 }
+  claim flow.source == old flow.source and identical(flow.network, old flow.network)
+  claim flow.value > old flow.value
+  claim every end in flow.ends { (old flow.ends).has(end) or end == path[path.size - 1].to }
+  claim result < path.size and every arc in path[..result] { arc.room(flow) > 0 }
+  claim never panics
+
+  var amount = Int.max_value()
+  edges.clear()
+  for step, arc in path {
+    invariant edges.size == step and every done, edge in edges { edge == path[done].edge }
+    invariant amount > 0 and every done in 0..step { amount <= path[done].room(flow) }
+    invariant amount == Int.max_value() or any done in 0..step { amount == path[done].room(flow) }
+
+    amount = arc.room_up_to(amount, flow)
+    edges.push(arc.edge)
+  }
+
+  prove every step in 0..=path.size {
+    end_of(flow.network.edges, flow.source, edges[..step]) == node_at(path, flow.source, step)
+  } by {
+    follows_arcs(flow.network.edges, flow.source, path, edges, step)
+  }
+
+  prove every later in 0..path.size {
+    every step in 0..later { edges[step] != edges[later] }
+  } by {
+    prove node_at(path, flow.source, step) != node_at(path, flow.source, later)
+    prove node_at(path, flow.source, step) != node_at(path, flow.source, later + 1)
+  }
+
+  prove node_at(path, flow.source, 0) != node_at(path, flow.source, path.size)
+  flow.send(edges, amount)
+  prove every step, arc in path {
+    edges[step] == arc.edge and arc.room(flow) == arc.room(old flow) - amount
+  }
+
+  prove if amount == Int.max_value() { old flow.value == 0 and path[0].room(flow) == 0 }
+  path.find_where(arc => not arc.has_room(flow)) else panic("an arc has filled")
+}
+
+pub spec fn Arc.room(self, flow: Flow) -> Int {
+  carried = flow.carried.get(@edge) else return 0
+  if @direction == 1 { @capacity - carried } else { @capacity + carried }
+}
+
+// Where a path is after some of its steps.
+pub spec fn node_at(path: [Arc], source: Int, steps: Int) -> Int {
+  if 0 < steps <= path.size { path[steps - 1].to } else { source }
+}
+
+// Each arc goes on from the one before it, and no node is visited twice.
+pub spec fn is_path(edges: [Edge], source: Int, path: [Arc]) -> Bool {
+  (every step, arc in path { arc.is_from(edges, node_at(path, source, step)) })
+    and every later in 0..=path.size {
+      every step in 0..later { node_at(path, source, step) != node_at(path, source, later) }
+    }
+}
+
+proof fn follows_arcs(edges: [Edge], source: Int, path: [Arc], used: [Size], steps: Int) {
+  require is_path(edges, source, path), 0 <= steps <= path.size
+  require used.size == path.size, every step, edge in used { edge == path[step].edge }
+  claim end_of(edges, source, used[..steps]) == node_at(path, source, steps)
+  decreases steps
+
+  if steps > 0 { follows_arcs(edges, source, path, used, steps - 1) }
 }
 
 pub spec fn Arc.is_from(self, edges: [Edge], node: Int) -> Bool {

@@ -1,8 +1,8 @@
 // A flow out of one node. It can only grow by whole paths that fit their edges' capacities, so
 // whichever search proposes the paths, no cut between the source and their ends is below its value.
 
-import ./network { Edge, Network }
-import ./splits { capacity_across, separates }
+import ./network { Edge, Network, degree }
+import ./splits { capacity_across, separates, side_of }
 
 pub type Flow {
   pub readonly network: read Network,
@@ -17,9 +17,13 @@ pub type Flow {
 }
   claim fits(@network.edges, @carried)
   claim every at, amount in @carried { amount == 0 or @used.has(at) }
+  claim every at in @used { at < @carried.size }
   claim every side: List<Bool> {
     if encloses(side, @source, @ends) { leaving(@network.edges, @carried, side, @source) == @value }
   }
+  claim every side: List<Bool> { leaving(@network.edges, @carried, side, @source) <= @value }
+  claim not @ends.has(@source)
+  claim @value > 0 or (@value == 0 and every amount in @carried { amount == 0 })
 
 // An empty flow out of node 0.
 pub fn Flow.new(network: Network) -> Flow {
@@ -35,6 +39,8 @@ pub fn Flow.new(network: Network) -> Flow {
 
 pub fn Flow.restart(edit self, source: Size) {
   claim @source == source and identical(@network, old @network)
+  claim @value == 0 and @ends.is_empty()
+  claim never panics
 
   for edge in @used { @carried[edge] = 0 }
 
@@ -46,17 +52,42 @@ pub fn Flow.restart(edit self, source: Size) {
 
 // Sends an amount from the source along a path, which is a list of edges' positions.
 pub fn Flow.send(edit self, path: [Size], amount: Int) {
+  proved require @source < @network.node_count() and amount > 0 and @can_send(path, amount)
   claim @source == old @source and identical(@network, old @network)
+  claim @value == old @value + amount
+  claim @ends.size > 0
+    and @ends[..@ends.size - 1] == old @ends
+    and @ends[@ends.size - 1] == end_of(@network.edges, @source, path)
+  claim every at, sent in @carried { path.has(at) or sent == (old @carried)[at] }
+  claim every step, at in path {
+    @carried[at]
+      == (old @carried)[at]
+        + forward(@network.edges[at], end_of(@network.edges, @source, path[..step]), amount)
+  }
+
+  claim never panics
 
   var node = @source
-  for at in path {
-    invariant every side: List<Bool> {
-      if encloses(side, @source, @ends) {
-        leaving(@network.edges, @carried, side, @source)
-          == @value + if separates(side, @source, node) { amount } else { 0 }
-      }
+  for step, at in path {
+    invariant node == end_of(@network.edges, @source, path[..step])
+    invariant fits(@network.edges, @carried)
+    invariant every other, sent in @carried {
+      path[..step].has(other) or sent == (old @carried)[other]
     }
 
+    invariant every done, other in path[..step] {
+      @carried[other]
+        == (old @carried)[other]
+          + forward(@network.edges[other], end_of(@network.edges, @source, path[..done]), amount)
+    }
+
+    invariant every side: List<Bool> {
+      leaving(@network.edges, @carried, side, @source)
+        == leaving(@network.edges, old @carried, side, @source)
+          + if separates(side, @source, node) { amount } else { 0 }
+    }
+
+    prove not path[..step].has(at)
     spec before = @carried
     edge = @network.edges[at]
     if node != edge.a and node != edge.b { panic("a path's edges have to join up") }
@@ -75,6 +106,10 @@ pub fn Flow.send(edit self, path: [Size], amount: Int) {
   }
 
   @ends.push(node)
+  spec alone = side_of([@source], @network.node_count())
+  prove encloses(alone, @source, @ends) and encloses(alone, @source, old @ends)
+  proof leaving_fits(@network.edges, @carried, alone, @source)
+  prove capacity_across(@network.edges, alone) == degree(@network.edges, @source)
   @value += amount
 }
 
@@ -84,6 +119,59 @@ pub proof fn no_cut_is_below(flow: Flow, side: List<Bool>) {
   claim capacity_across(flow.network.edges, side) >= flow.value
 
   leaving_fits(flow.network.edges, flow.carried, side, flow.source)
+}
+
+// No more can leave a node than its own edges hold.
+pub proof fn is_within_degree(flow: Flow) {
+  require flow.source < flow.network.node_count()
+  claim flow.value <= flow.network.degrees[flow.source]
+
+  alone = side_of([flow.source], flow.network.node_count())
+  no_cut_is_below(flow, alone)
+  prove capacity_across(flow.network.edges, alone) == degree(flow.network.edges, flow.source)
+}
+
+// Every edge out of a blocked side is full, so its cut is no more than the flow.
+pub proof fn blocked_cut_is_within(flow: Flow, nodes: [Size]) {
+  require flow.is_blocked_in(nodes)
+  claim capacity_across(flow.network.edges, side_of(nodes, flow.network.node_count())) <= flow.value
+
+  side = side_of(nodes, flow.network.node_count())
+  prove every at, edge in flow.network.edges {
+    if separates(side, edge.a, edge.b) {
+      outward(edge, flow.carried[at], side, flow.source) == edge.capacity
+    }
+  } by {
+    prove if flow.has_room(at, edge.a, edge.b) { flow.can_pass(edge.a, edge.b) }
+    prove if flow.has_room(at, edge.b, edge.a) { flow.can_pass(edge.b, edge.a) }
+  }
+
+  leaving_is_full(flow.network.edges, flow.carried, side, flow.source)
+}
+
+// The node that a path leads to.
+pub spec fn end_of(edges: [Edge], start: Int, path: [Size]) -> Int {
+  at = path.last() else return start
+  edge = edges.get(at) else return start
+  if end_of(edges, start, path[..path.size - 1]) == edge.a { edge.b } else { edge.a }
+}
+
+// What an amount that's sent from one of an edge's ends adds to what it carries.
+pub spec fn forward(edge: Edge, from: Int, amount: Int) -> Int {
+  if from == edge.a { amount } else { -amount }
+}
+
+// The path leads away from the source, uses no edge twice, and has room for the amount.
+pub spec fn Flow.can_send(self, path: [Size], amount: Int) -> Bool {
+  edges = @network.edges
+  path.all_distinct(at => at)
+    and end_of(edges, @source, path) != @source
+    and every step, at in path {
+      from = end_of(edges, @source, path[..step])
+      at < edges.size
+        and (from == edges[at].a or from == edges[at].b)
+        and (@carried[at] + forward(edges[at], from, amount)).abs() <= edges[at].capacity
+    }
 }
 
 // Whether an edge leads from one node to another, and could carry more that way.
@@ -139,6 +227,20 @@ proof fn leaving_fits(edges: [Edge], carried: [Int], side: [Bool], source: Int) 
 
   last = edges.size - 1
   if last >= 0 { leaving_fits(edges[..last], carried[..last], side, source) }
+}
+
+proof fn leaving_is_full(edges: [Edge], carried: [Int], side: [Bool], source: Int) {
+  require carried.size == edges.size
+  require every at, edge in edges {
+    if separates(side, edge.a, edge.b) { outward(edge, carried[at], side, source) == edge.capacity }
+  }
+
+  claim leaving(edges, carried, side, source) == capacity_across(edges, side)
+
+  last = edges.size - 1
+  if last >= 0 {
+    leaving_is_full(edges[..last], carried[..last], side, source)
+  }
 }
 
 proof fn one_edge_changes(

@@ -85,9 +85,11 @@ fn best_connected_first(network: Network) -> List<Size> {
 fn Links.is_tied(self, a: Size, b: Size, strength: Int) -> Bool {
   claim if result { holds(@network.edges, a, b, strength) }
 
-  a == b
-    or (@parents[a] == b and @strengths[a] >= strength)
-    or (@parents[b] == a and @strengths[b] >= strength)
+  a == b or @has_link(a, b, strength) or @has_link(b, a, strength)
+}
+
+fn Links.has_link(self, child: Size, parent: Size, strength: Int) -> Bool {
+  @parents.get(child) == parent and @strengths[child] >= strength
 }
 
 // Records a weakest cut between a node and its parent. `side` has the nodes on the node's side.

@@ -24,11 +24,13 @@ pub type Network {
   pub readonly degrees: List<Int>,
 }
   claim every edge in @edges { is_valid(edge, @degrees.size) }
+  claim every node, total in @degrees { total == degree(@edges, node) and total >= 0 }
 
 // No strength is above a node's degree, so if the degrees fit in an Int, every answer does.
 pub fn Network.new(node_count: Size, edges: [Edge]) -> Network fails NetworkError {
   claim succeeds == is_acceptable(node_count, edges)
   claim if succeeds { result.edges == edges and result.node_count() == node_count }
+  claim never panics
 
   var degrees = List.filled(node_count, 0)
   for at, edge in edges {

@@ -3,7 +3,7 @@
 
 part proofs/search
 
-import ./arcs { Arc, Arcs }
+import ./arcs { Arc, Arcs, node_at }
 import ./flow { Flow }
 import ./network { Network }
 
@@ -34,6 +34,7 @@ pub type Search {
   claim @fronts[from_source].sign == 1 and @fronts[from_sink].sign == -1
   claim @fronts[from_source].agrees_with(@levels, @arcs.starts)
     and @fronts[from_sink].agrees_with(@levels, @arcs.starts)
+  claim every node, position in @next_arcs { position <= @arcs.starts[node + 1] }
 
 pub fn Search.new(network: Network) -> Search {
   claim identical(result.arcs.network, network)
@@ -65,11 +66,14 @@ pub fn Search.maximize(
   claim flow.source == old flow.source and identical(flow.network, old flow.network)
   claim identical(@arcs, old @arcs)
   claim flow.is_blocked_in(result) and not result.has(sink)
+  claim every end in flow.ends { (old flow.ends).has(end) or is_sink(end) }
+  claim never panics
 
   loop {
     invariant identical(@arcs, old @arcs)
       and flow.source == old flow.source
       and identical(flow.network, old flow.network)
+    invariant every end in flow.ends { (old flow.ends).has(end) or is_sink(end) }
 
     @clear()
     @reach(from_source, flow.source, 1)
@@ -92,7 +96,7 @@ pub fn Search.maximize(
       if @advance(turn, flow, proof_only(sink), is_sink) { break }
     }
 
-    @fill_levels(edit flow, is_sink)
+    @fill_levels(edit flow, proof_only(sink), is_sink)
   }
 }
 
@@ -157,6 +161,8 @@ fn Search.advance(
       and @has_followed(from_sink, @fronts[from_sink].next, flow)
   }
 
+  claim never panics
+
   sign = @fronts[turn].sign
   level_end = @fronts[turn].nodes.size
   var has_path = false
@@ -206,25 +212,44 @@ fn Search.reach(edit self, turn: Size, node: Size, level: Int) {
 }
 
 // Sends flow along paths that go one level further at each step, until none of them has room.
-fn Search.fill_levels(edit self, edit flow: Flow, is_sink: fn(Size) -> Bool) {
+fn Search.fill_levels(
+  edit self,
+  edit flow: Flow,
+  sink: ProofOnly<Size>,
+  is_sink: fn(Size) -> Bool,
+) {
+  proved require @has_levels(flow, sink) and is_sink(sink) and not is_sink(flow.source)
   claim identical(@arcs, old @arcs)
   claim flow.source == old flow.source and identical(flow.network, old flow.network)
+  claim every end in flow.ends { (old flow.ends).has(end) or is_sink(end) }
+  claim never panics
 
   var path = List<Arc>(), edges = List<Size>()
   loop {
-    node = path.last()?.to else flow.source
-    if is_sink(node) {
-      var amount = Int.max_value()
-      edges.clear()
-      for arc in path {
-        amount = arc.room_up_to(amount, flow)
-        edges.push(arc.edge)
-      }
+    invariant identical(@arcs, old @arcs) and @levels == old @levels
+    invariant flow.source == old flow.source and identical(flow.network, old flow.network)
+    invariant every end in flow.ends { (old flow.ends).has(end) or is_sink(end) }
+    invariant every node, level in @levels {
+      level == unreached or @arcs.starts[node] <= @next_arcs[node]
+    }
 
-      flow.send(edges, amount)
-      path.truncate(path.find_where(arc => not arc.has_room(flow)) else panic("an arc has filled"))
+    invariant @climbs(path, flow.source) and @is_trying(path, flow.source)
+    invariant every arc in path { arc.room(flow) > 0 }
+
+    node = path.last()?.to else flow.source
+    prove node == node_at(path, flow.source, path.size)
+      and node < @levels.size
+      and @levels[node] != unreached
+    if is_sink(node) {
+      path.truncate(arcs.fill(path, edit flow, edit edges))
     } else if @next_step(node, flow) is some(arc) {
+      prove @levels[node] != -1
+      prove @height(node) < @height(arc.to)
+      spec before = path
       path.push(arc)
+      prove every step in 0..=before.size {
+        node_at(path, flow.source, step) == node_at(before, flow.source, step)
+      }
     } else {
       // This node is a dead end, so the arc that led to it isn't tried again.
       if path.pop() is none { return }
@@ -233,8 +258,38 @@ fn Search.fill_levels(edit self, edit flow: Flow, is_sink: fn(Size) -> Bool) {
   }
 }
 
+// The first of a node's arcs that a path can still take. Those before it aren't tried again.
 fn Search.next_step(edit self, node: Size, flow: Flow) -> Arc? {
+  proved require identical(@arcs.network, flow.network) and node < @levels.size
+  proved require @arcs.starts[node] <= @next_arcs[node]
+  claim identical(@arcs, old @arcs) and @levels == old @levels
+  claim @next_arcs == (old @next_arcs).with_item_at(node, @next_arcs[node])
+    and @next_arcs[node] >= (old @next_arcs)[node]
+  claim (result is none) == (@next_arcs[node] == @arcs.starts[node + 1])
+  claim if result is some(arc) {
+    arc == @arcs.all[@next_arcs[node]]
+      and arc.is_from(flow.network.edges, node)
+      and @can_step(node, arc, flow)
+  }
+
+  claim every skipped in (old @next_arcs)[node]..@next_arcs[node] {
+    not @can_step(node, @arcs.all[skipped], flow)
+  }
+
+  claim never panics
+
   while @next_arcs[node] < @arcs.starts[node + 1] {
+    invariant identical(@arcs, old @arcs)
+      and @levels == old @levels
+      and identical(@fronts, old @fronts)
+    invariant @next_arcs == (old @next_arcs).with_item_at(node, @next_arcs[node])
+      and (old @next_arcs)[node] <= @next_arcs[node] <= @arcs.starts[node + 1]
+    invariant every skipped in (old @next_arcs)[node]..@next_arcs[node] {
+      not @can_step(node, @arcs.all[skipped], flow)
+    }
+
+    decreases @arcs.starts[node + 1] - @next_arcs[node]
+
     arc = @arcs.all[@next_arcs[node]]
     if is_next_level(@levels[node], @levels[arc.to]) and arc.has_room(flow) { return arc }
     @next_arcs[node] += 1

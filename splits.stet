@@ -11,6 +11,16 @@ pub spec fn separates(side: [Bool], a: Int, b: Int) -> Bool {
   is_inside(side, a) != is_inside(side, b)
 }
 
+// The split that has just these nodes inside.
+pub spec fn side_of(nodes: [Size], node_count: Size) -> [Bool] {
+  claim result.size == node_count
+  claim every node, flag in result {
+    flag == any listed in nodes { listed == node }
+  }
+
+  range_list(0, node_count).map(node => any listed in nodes { listed == node })
+}
+
 // The capacity that has to fail for the two sides to lose touch.
 pub spec fn capacity_across(edges: [Edge], side: [Bool]) -> Int {
   edges.sum(edge => if separates(side, edge.a, edge.b) { edge.capacity } else { 0 })

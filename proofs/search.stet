@@ -82,6 +82,41 @@ spec fn Search.has_path(self, flow: Flow, is_sink: fn(Size) -> Bool) -> Bool {
   }
 }
 
+// An arc has room, and leads to a level that a path can take next.
+spec fn Search.can_step(self, node: Int, arc: Arc, flow: Flow) -> Bool {
+  0 <= node < @levels.size
+    and arc.to < @levels.size
+    and arc.room(flow) > 0
+    and (@levels[arc.to] == @levels[node] + 1 or @levels[arc.to] < 0 < @levels[node])
+}
+
+// This puts the levels in the order that a path takes them. It's 0 for a node that has none.
+spec fn Search.height(self, node: Int) -> Int {
+  level = @levels.get(node) else return 0
+  if level >= 0 { level } else { 2 * @levels.size + 1 + level }
+}
+
+// A path gets higher at each step.
+spec fn Search.climbs(self, path: [Arc], source: Int) -> Bool {
+  (every step in 0..=path.size { @height(node_at(path, source, step)) > 0 })
+    and every later in 0..=path.size {
+      every step in 0..later {
+        @height(node_at(path, source, step)) < @height(node_at(path, source, later))
+      }
+    }
+}
+
+// A path leaves each node by the arc that the node is trying.
+spec fn Search.is_trying(self, path: [Arc], source: Int) -> Bool {
+  every step, arc in path {
+    node = node_at(path, source, step)
+    0 <= node < @levels.size
+      and arc.is_from(@arcs.network.edges, node)
+      and @next_arcs[node] < @arcs.starts[node + 1]
+      and arc == @arcs.all[@next_arcs[node]]
+  }
+}
+
 // Nodes that are all different can't outnumber the network's, and nor can their arcs.
 proof fn fit_in_network(nodes: [Size], arcs: Arcs) {
   require nodes.all_distinct(node => node), every node in nodes { node < arcs.network.node_count() }
