@@ -68,12 +68,14 @@ pub fn Search.maximize(
   claim flow.is_blocked_in(result) and not result.has(sink)
   claim every end in flow.ends { (old flow.ends).has(end) or is_sink(end) }
   claim never panics
+  claim terminates
 
   loop {
     invariant identical(@arcs, old @arcs)
       and flow.source == old flow.source
       and identical(flow.network, old flow.network)
     invariant every end in flow.ends { (old flow.ends).has(end) or is_sink(end) }
+    decreases Int.max_value() - flow.value
 
     @clear()
     @reach(from_source, flow.source, 1)
@@ -219,10 +221,13 @@ fn Search.fill_levels(
   is_sink: fn(Size) -> Bool,
 ) {
   proved require @has_levels(flow, sink) and is_sink(sink) and not is_sink(flow.source)
+  proved require @has_path(flow, is_sink)
+  claim flow.value > old flow.value
   claim identical(@arcs, old @arcs)
   claim flow.source == old flow.source and identical(flow.network, old flow.network)
   claim every end in flow.ends { (old flow.ends).has(end) or is_sink(end) }
   claim never panics
+  claim terminates
 
   var path = List<Arc>(), edges = List<Size>()
   loop {
@@ -235,6 +240,14 @@ fn Search.fill_levels(
 
     invariant @climbs(path, flow.source) and @is_trying(path, flow.source)
     invariant every arc in path { arc.room(flow) > 0 }
+    invariant every step in 0..path.size { not is_sink(node_at(path, flow.source, step)) }
+    invariant flow.value > old flow.value
+      or (identical(flow, old flow) and @has_skipped_only_dead_ends(flow, is_sink))
+    decreases (
+      Int.max_value() - flow.value,
+      @untried(),
+      2 * @levels.size + 1 - @height(node_at(path, flow.source, path.size)),
+    )
 
     node = path.last()?.to else flow.source
     prove node == node_at(path, flow.source, path.size)
@@ -252,6 +265,10 @@ fn Search.fill_levels(
       }
     } else {
       // This node is a dead end, so the arc that led to it isn't tried again.
+      prove flow.value > old flow.value or node != flow.source by {
+        if flow.value == old flow.value { source_is_alive(old self, self, flow, sink, is_sink) }
+      }
+
       if path.pop() is none { return }
       @next_arcs[path.last()?.to else flow.source] += 1
     }

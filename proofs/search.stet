@@ -117,6 +117,109 @@ spec fn Search.is_trying(self, path: [Arc], source: Int) -> Bool {
   }
 }
 
+// This gets smaller whenever a node gives up on an arc.
+spec fn Search.untried(self) -> Int {
+  @next_arcs.sum(position => max(@arcs.all.size - position, 0))
+}
+
+spec fn Search.is_dead_end(self, node: Size, is_sink: fn(Size) -> Bool) -> Bool {
+  node < @levels.size and @next_arcs[node] == @arcs.starts[node + 1] and not is_sink(node)
+}
+
+spec fn Search.has_skipped_only_dead_ends(self, flow: Flow, is_sink: fn(Size) -> Bool) -> Bool {
+  every node, level in @levels {
+    every position, arc in @arcs.all {
+      if level != unreached
+          and @arcs.starts[node] <= position < @next_arcs[node]
+          and @can_step(node, arc, flow) {
+        @is_dead_end(arc.to, is_sink)
+      }
+    }
+  }
+}
+
+// If the source were a dead end, then so would be every node at its levels, and all the way on from
+// there to a sink. So no round can end before it has sent some flow.
+proof fn source_is_alive(
+  start: Search,
+  search: Search,
+  flow: Flow,
+  sink: Size,
+  is_sink: fn(Size) -> Bool,
+) {
+  require start.has_levels(flow, sink), start.has_path(flow, is_sink), is_sink(sink)
+  require identical(search.arcs, start.arcs), search.levels == start.levels
+  require search.has_skipped_only_dead_ends(flow, is_sink)
+  claim not search.is_dead_end(flow.source, is_sink)
+
+  dead = range_list(0, search.levels.size).map(node => search.is_dead_end(node, is_sink))
+  prove every from, level in search.levels {
+    every to, next in search.levels {
+      if dead[from]
+          and level != unreached
+          and (next == level + 1 or next < 0 < level)
+          and flow.can_pass(from, to) {
+        dead[to]
+      }
+    }
+  } by {
+    has_arc(search.arcs, flow, from, to)
+  }
+
+  prove every node, level in start.levels {
+    if level > 0 and dead[flow.source] { dead[node] }
+  } by {
+    spreads_from_source(start, flow, sink, dead, level)
+  }
+
+  prove every node, level in start.levels {
+    if level < 0 { not dead[node] }
+  } by {
+    spreads_to_sink(start, flow, sink, dead, level)
+  }
+}
+
+proof fn has_arc(arcs: Arcs, flow: Flow, from: Int, to: Int) {
+  require identical(arcs.network, flow.network), flow.can_pass(from, to)
+  claim 0 <= from < arcs.network.node_count()
+    and any position in arcs.starts[from]..arcs.starts[from + 1] {
+      arcs.all[position].to == to and arcs.all[position].room(flow) > 0
+    }
+}
+
+// A flagged node passes its flag to each node at the next level that it can pass flow to.
+spec fn Search.spreads(self, flags: [Bool], flow: Flow) -> Bool {
+  flags.size == @levels.size and every from, level in @levels {
+    every to, next in @levels {
+      if flags[from] and level != unreached and next == level + 1 and flow.can_pass(from, to) {
+        flags[to]
+      }
+    }
+  }
+}
+
+proof fn spreads_from_source(search: Search, flow: Flow, sink: Size, flags: [Bool], level: Int) {
+  require search.has_levels(flow, sink), search.spreads(flags, flow), flags[flow.source], level > 0
+  claim every node, own in search.levels {
+    if own == level { flags[node] }
+  }
+
+  decreases level
+
+  if level > 1 { spreads_from_source(search, flow, sink, flags, level - 1) }
+}
+
+proof fn spreads_to_sink(search: Search, flow: Flow, sink: Size, flags: [Bool], level: Int) {
+  require search.has_levels(flow, sink), search.spreads(flags, flow), not flags[sink], level < 0
+  claim every node, own in search.levels {
+    if own == level { not flags[node] }
+  }
+
+  decreases -level
+
+  if level < -1 { spreads_to_sink(search, flow, sink, flags, level + 1) }
+}
+
 // Nodes that are all different can't outnumber the network's, and nor can their arcs.
 proof fn fit_in_network(nodes: [Size], arcs: Arcs) {
   require nodes.all_distinct(node => node), every node in nodes { node < arcs.network.node_count() }
