@@ -2,10 +2,13 @@
 // starts from a star. Each node in turn is cut from its parent, and takes with it those of the
 // parent's links that lead to its side of the cut.
 
+part proofs/gusfield
+
 import ./flow { Flow, encloses, no_cut_is_below }
 import ./network { Network }
 import ./search { Search }
 import ./splits { capacity_across, holds, separates }
+import ./tree { is_tree, is_whole, root_of }
 
 // Each node's parent, and the strength of its link to that parent. The root is its own parent, and
 // its strength means nothing.
@@ -20,6 +23,7 @@ pub type Links {
 
 pub fn find_links(network: Network) -> Links {
   claim identical(result.network, network)
+  claim result.parents.is_empty() or is_tree(result.parents, root_of(result.parents))
 
   order = best_connected_first(network)
   root = order.first() else return Links { network, parents: [], strengths: [] }
@@ -36,9 +40,8 @@ pub fn find_links(network: Network) -> Links {
       and identical(flow.network, network)
 
     // A node has no children until it has had its turn.
-    invariant every other, parent in links.parents {
-      order[..turn].has(parent) and (parent == other) == (other == root)
-    }
+    invariant every parent in links.parents { order[..turn].has(parent) }
+    invariant is_tree(links.parents, root)
 
     node = order[turn]
     prove not order[..turn].has(node)
@@ -62,7 +65,9 @@ pub fn find_links(network: Network) -> Links {
       if encloses(split, node, flow.ends) { no_cut_is_below(flow, split) }
     }
 
+    spec before = links.parents
     links.split(node, flow.value, side)
+    proof stays_a_tree(before, root, node, side, links.parents)
   }
 
   links
@@ -94,13 +99,9 @@ fn Links.has_link(self, child: Size, parent: Size, strength: Int) -> Bool {
 
 // Records a weakest cut between a node and its parent. `side` has the nodes on the node's side.
 fn Links.split(edit self, node: Size, strength: Int, side: [Size]) {
-  proved require node < @parents.size and holds(@network.edges, node, @parents[node], strength)
-  claim identical(@network, old @network)
-  proved require every other in side { other < @parents.size }
-  proved require @parents[node] < @parents.size
-    and not side.has(@parents[node])
-    and @parents[node] != node
-  claim every other, parent in @parents { parent == parent_after(old @parents, node, side, other) }
+  proved require can_split(@parents, node, side)
+  proved require holds(@network.edges, node, @parents[node], strength)
+  claim identical(@network, old @network) and are_split(old @parents, node, side, @parents)
 
   parent = @parents[node]
   @strengths[node] = strength
@@ -132,19 +133,4 @@ fn Links.split(edit self, node: Size, strength: Int, side: [Size]) {
 // A link that moves across a cut keeps its strength, which is only sound if the cut is as strong.
 fn confirm_within(link_strength: Int, cut_strength: Int) {
   if link_strength > cut_strength { panic("a cut can't be weaker than a link that it separates") }
-}
-
-spec fn parent_after(parents: [Size], node: Int, side: [Size], other: Int) -> Int {
-  require 0 <= node < parents.size, parents[node] < parents.size, 0 <= other < parents.size
-
-  parent = parents[node]
-  if other == node {
-    return if side.has(parents[parent]) { parents[parent] } else { parent }
-  }
-
-  if other == parent {
-    return if side.has(parents[parent]) { node } else { parents[parent] }
-  }
-
-  if parents[other] == parent and side.has(other) { node } else { parents[other] }
 }

@@ -1,6 +1,6 @@
 // The shape of a rooted tree. The link between a node and its parent is named by that node.
 
-import ./splits { separates }
+import ./splits { separates, side_of }
 
 pub type Tree {
   // The root is its own parent.
@@ -21,19 +21,45 @@ pub type Tree {
 // The parents have to form one tree, unless there are none.
 pub fn Tree.new(take parents: List<Size>) -> Tree {
   claim result.parents == old parents
+  proved require parents.is_empty() or is_tree(parents, root_of(parents))
+  claim never panics
 
+  spec root = root_of(parents)
   var children = List.filled(parents.size, List<Size>()), order = List<Size>()
   for node, parent in parents {
+    invariant children.size == parents.size
+    invariant order == if root < node { [root] } else { [] }
+    invariant every above, below in children { are_children(parents, node, above, below) }
+
     if parent == node { order.push(node) } else { children[parent].push(node) }
   }
 
   var ranks = List.filled(parents.size, Size(0))
   for rank in 0..parents.size {
+    invariant ranks.size == parents.size and rank <= order.size
+    invariant order.all_distinct(node => node) and every node in order { node < parents.size }
+    invariant parents.size == 0 or (order.size > 0 and order[0] == root)
+    invariant every done in 0..rank { ranks[order[done]] == done }
+
+    // A node is listed once its parent has been ranked.
+    invariant every node, parent in parents {
+      order.has(node) == (node == root or order[..rank].has(parent))
+    }
+
+    invariant every at in 1..order.size { order[..min(at, rank)].has(parents[order[at]]) }
+
+    prove rank < order.size by {
+      if rank == order.size { has_every_node(parents, root, order) }
+    }
+
     node = order[rank]
+    prove not order[..rank].has(node)
+    prove every child in children[node] { not order.has(child) }
     ranks[node] = rank
     order.extend(children[node])
   }
 
+  proof pigeonhole_in_range(order, node => node, 0, parents.size)
   Tree { parents, order, ranks }
 }
 
@@ -128,4 +154,50 @@ pub spec fn Tree.crosses(self, links: [Size], side: [Bool]) -> Bool {
   any link in links {
     link < @parents.size and separates(side, link, @parents[link])
   }
+}
+
+// The first node that's its own parent.
+pub spec fn root_of(parents: [Size]) -> Int {
+  range_list(0, parents.size).find_where(node => parents[node] == node) else 0
+}
+
+// No link is across this split.
+pub spec fn is_whole(parents: [Size], side: [Bool]) -> Bool {
+  every node, parent in parents { not separates(side, node, parent) }
+}
+
+// Only the root is its own parent, and the links join every node to it.
+pub spec fn is_tree(parents: [Size], root: Int) -> Bool {
+  0 <= root < parents.size
+    and (every node, parent in parents {
+      parent < parents.size and (parent == node) == (node == root)
+    })
+    and every side: List<Bool> {
+      if is_whole(parents, side) {
+        every node in 0..parents.size { not separates(side, node, root) }
+      }
+    }
+}
+
+// These are a node's children among the first `count` nodes, once each.
+spec fn are_children(parents: [Size], count: Int, above: Int, below: [Size]) -> Bool {
+  below.all_distinct(node => node)
+    and (every node in below {
+      node < count and node < parents.size and node != above and parents[node] == above
+    })
+    and every node, parent in parents {
+      if node < count and node != above and parent == above { below.has(node) }
+    }
+}
+
+// A list that has the root, and has each other node just if it has its parent, has them all.
+proof fn has_every_node(parents: [Size], root: Int, nodes: [Size]) {
+  require is_tree(parents, root), nodes.has(root), parents.size <= 1 << 48
+  require every node, parent in parents { nodes.has(node) == nodes.has(parent) }
+  claim nodes.size >= parents.size
+
+  prove is_whole(parents, side_of(nodes, parents.size))
+  prove every node in 0..parents.size { not separates(side_of(nodes, parents.size), node, root) }
+
+  pigeonhole(range_list(0, parents.size), node => node, nodes.map(node => Int(node)))
 }
