@@ -11,6 +11,11 @@ pub spec fn separates(side: [Bool], a: Int, b: Int) -> Bool {
   is_inside(side, a) != is_inside(side, b)
 }
 
+// The split that has the nodes that pass a test inside.
+pub spec fn side_where(node_count: Size, passes: fn(Int) -> Bool) -> [Bool] {
+  range_list(0, node_count).map(node => passes(node))
+}
+
 // The split that has just these nodes inside.
 pub spec fn side_of(nodes: [Size], node_count: Size) -> [Bool] {
   claim result.size == node_count

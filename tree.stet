@@ -166,6 +166,11 @@ pub spec fn is_whole(parents: [Size], side: [Bool]) -> Bool {
   every node, parent in parents { not separates(side, node, parent) }
 }
 
+// Only this link is across this split, so it's the one that removing the link leaves.
+pub spec fn is_cut_of(parents: [Size], link: Int, side: [Bool]) -> Bool {
+  every node, parent in parents { separates(side, node, parent) == (node == link) }
+}
+
 // Only the root is its own parent, and the links join every node to it.
 pub spec fn is_tree(parents: [Size], root: Int) -> Bool {
   0 <= root < parents.size
