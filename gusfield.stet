@@ -4,14 +4,15 @@
 
 part proofs/gusfield
 
-import ./flow { Flow, encloses, no_cut_is_below }
+import ./flow { Flow, blocked_cut_is_within, encloses, is_within_degree, no_cut_is_below }
 import ./network { Network }
 import ./search { Search }
-import ./splits { capacity_across, holds, separates }
-import ./tree { is_tree, is_whole, root_of }
+import ./splits { capacity_across, holds, separates, side_of }
+import ./tree { is_cut_of, is_tree, is_whole, root_of }
+import ./uncrossing { has_cut, is_uncrossed, uncross }
 
 // Each node's parent, and the strength of its link to that parent. The root is its own parent, and
-// its strength means nothing.
+// its strength is 0.
 pub type Links {
   pub readonly network: read Network,
   pub readonly parents: List<Size>,
@@ -24,6 +25,16 @@ pub type Links {
 pub fn find_links(network: Network) -> Links {
   claim identical(result.network, network)
   claim result.parents.is_empty() or is_tree(result.parents, root_of(result.parents))
+  claim every link, parent in result.parents {
+    if link == parent {
+      result.strengths[link] == 0
+    } else {
+      has_cut(network.edges, result.parents, link, result.strengths[link])
+    }
+  }
+
+  claim never panics
+  claim terminates
 
   order = best_connected_first(network)
   root = order.first() else return Links { network, parents: [], strengths: [] }
@@ -41,7 +52,10 @@ pub fn find_links(network: Network) -> Links {
 
     // A node has no children until it has had its turn.
     invariant every parent in links.parents { order[..turn].has(parent) }
-    invariant is_tree(links.parents, root)
+    invariant is_tree(links.parents, root) and links.strengths[root] == 0
+    invariant every link in order[1..turn] {
+      has_cut(network.edges, links.parents, link, links.strengths[link])
+    }
 
     node = order[turn]
     prove not order[..turn].has(node)
@@ -54,6 +68,8 @@ pub fn find_links(network: Network) -> Links {
       other => other != node and links.is_tied(other, parent, degree),
     )
 
+    proof is_within_degree(flow)
+    proof blocked_cut_is_within(flow, side)
     if not flow.ends.all(end => links.is_tied(end, parent, flow.value)) {
       panic("a flow has to end at nodes that are tied to its sink")
     }
@@ -65,10 +81,13 @@ pub fn find_links(network: Network) -> Links {
       if encloses(split, node, flow.ends) { no_cut_is_below(flow, split) }
     }
 
-    spec before = links.parents
+    spec before = links
     links.split(node, flow.value, side)
-    proof stays_a_tree(before, root, node, side, links.parents)
+    proof stays_a_tree(before.parents, root, node, side, links.parents)
+    proof keeps_cuts(before, root, order[..turn], node, flow.value, side, links)
   }
+
+  proof pigeonhole_in_range(order, node => node, 0, order.size)
 
   links
 }
@@ -101,7 +120,11 @@ fn Links.has_link(self, child: Size, parent: Size, strength: Int) -> Bool {
 fn Links.split(edit self, node: Size, strength: Int, side: [Size]) {
   proved require can_split(@parents, node, side)
   proved require holds(@network.edges, node, @parents[node], strength)
+  proved require side.has(node)
+    and capacity_across(@network.edges, side_of(side, @parents.size)) <= strength
   claim identical(@network, old @network) and are_split(old @parents, node, side, @parents)
+  claim @strengths == strengths_after(old self, node, strength, side)
+  claim never panics
 
   parent = @parents[node]
   @strengths[node] = strength

@@ -24,6 +24,15 @@ spec fn are_split(before: [Size], node: Size, side: [Size], after: [Size]) -> Bo
   }
 }
 
+// What `Links.split` does to the strengths.
+spec fn strengths_after(before: Links, node: Size, strength: Int, side: [Size]) -> [Int] {
+  require can_split(before.parents, node, side)
+
+  parent = before.parents[node]
+  if not side.has(before.parents[parent]) { return before.strengths.with_item_at(node, strength) }
+  before.strengths.with_item_at(node, before.strengths[parent]).with_item_at(parent, strength)
+}
+
 // The node and its parent are still linked, and every other link only moves between those two.
 proof fn stays_a_tree(before: [Size], root: Int, node: Size, side: [Size], after: [Size]) {
   require is_tree(before, root), can_split(before, node, side), are_split(before, node, side, after)
@@ -35,5 +44,61 @@ proof fn stays_a_tree(before: [Size], root: Int, node: Size, side: [Size], after
     prove not separates(split, node, after[node])
     prove not separates(split, before[node], after[before[node]])
     prove not separates(split, node, before[node])
+  }
+}
+
+// The links of the nodes that are done keep their cuts, and the new link gets one too.
+proof fn keeps_cuts(
+  before: Links,
+  root: Int,
+  done: [Size],
+  node: Size,
+  strength: Int,
+  side: [Size],
+  after: Links,
+) {
+  require is_tree(before.parents, root), every parent in before.parents { done.has(parent) }
+  require every link in done {
+    link < before.parents.size
+      and (link == root
+        or has_cut(before.network.edges, before.parents, link, before.strengths[link]))
+  }
+
+  require can_split(before.parents, node, side), side.has(node), not done.has(node)
+  require capacity_across(before.network.edges, side_of(side, before.parents.size)) <= strength
+  require are_split(before.parents, node, side, after.parents),
+    after.strengths == strengths_after(before, node, strength, side)
+  claim every link in done + [node] {
+    link == root or has_cut(before.network.edges, after.parents, link, after.strengths[link])
+  }
+
+  edges = before.network.edges
+  parent = before.parents[node]
+  given = side_of(side, before.parents.size)
+
+  // If the two change places, the node takes over its parent's link, and the new one is the
+  // parent's.
+  (new_link, parents_link) = if side.has(before.parents[parent]) {
+    (parent, node)
+  } else {
+    (node, parent)
+  }
+
+  uncross(before.network, before.parents, before.strengths, root, parent, given)
+  prove every even: List<Bool> {
+    if is_uncrossed(before.parents, parent, given, even) {
+      is_cut_of(after.parents, new_link, even)
+    }
+  }
+
+  prove has_cut(edges, after.parents, new_link, strength)
+  prove every link in done {
+    every cut: List<Bool> {
+      if is_cut_of(before.parents, link, cut) {
+        is_cut_of(after.parents, if link == parent { parents_link } else { link }, cut)
+      }
+    }
+  } by {
+    prove if is_cut_of(before.parents, link, cut) { not separates(cut, node, parent) }
   }
 }
