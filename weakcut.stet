@@ -12,8 +12,11 @@ import ./hierarchy { are_distinct, has_member }
 import ./joins
 import ./links { are_joined, is_split_at }
 import ./network { Network }
-import ./splits { are_across, capacity_across, capacity_of, holds, is_strength, separates }
-import ./tree { Tree }
+import ./splits {
+  are_across, capacity_across, capacity_of, holds, is_strength, separates, side_where,
+}
+import ./tree { Tree, is_cut_of, is_tree, is_whole, root_of }
+import ./uncrossing { has_cut }
 
 pub type Edge = network.Edge
 pub type Groups = groups.Groups
@@ -67,9 +70,19 @@ pub fn CutTree.new(node_count: Size, edges: [Edge]) -> CutTree fails NetworkErro
     result.network.edges == edges and result.node_count() == node_count
   }
 
+  claim never panics
+  claim terminates
+
   checked = Network.new(node_count, edges)
   found = gusfield.find_links(checked)
+  spec strengths = found.strengths
   shape = Tree.new(found.parents)
+  prove every link, strength in strengths {
+    capacity_across(checked.edges, shape.side_below(link)) == strength
+  } by {
+    has_its_strength(checked, shape, link, strength)
+  }
+
   if cut_capacities(checked, shape) != found.strengths {
     panic("each link's strength has to be the capacity of its cut")
   }
@@ -81,6 +94,11 @@ pub fn CutTree.new(node_count: Size, edges: [Edge]) -> CutTree fails NetworkErro
 // ends.
 fn cut_capacities(checked: Network, shape: Tree) -> List<Int> {
   require shape.parents.size == checked.node_count()
+  proved require every link in 0..shape.parents.size {
+    capacity_across(checked.edges, shape.side_below(link)) <= Int.max_value()
+  }
+
+  claim never panics
   claim result.size == shape.parents.size
   claim every link, capacity in result {
     capacity == capacity_across(checked.edges, shape.side_below(link))
@@ -96,6 +114,11 @@ fn cut_capacities(checked: Network, shape: Tree) -> List<Int> {
     }
 
     if edge.capacity == 0 { continue }
+    prove every link in 0..shape.parents.size {
+      capacity_across(checked.edges[..at + 1], shape.side_below(link))
+        <= capacity_across(checked.edges, shape.side_below(link))
+    }
+
     spec before = capacities
     path = shape.path(edge.a, edge.b)
     for done, link in path {

@@ -1,5 +1,43 @@
 part of weakcut
 
+// Removing a link leaves only one split, so that's the cut that the link was found with.
+proof fn has_its_strength(checked: Network, shape: Tree, link: Size, strength: Int) {
+  require shape.parents.size == checked.node_count(), link < shape.parents.size
+  require is_tree(shape.parents, root_of(shape.parents))
+  require holds(checked.edges, link, shape.parents[link], strength)
+  require if shape.parents[link] == link {
+    strength == 0
+  } else {
+    has_cut(checked.edges, shape.parents, link, strength)
+  }
+
+  claim capacity_across(checked.edges, shape.side_below(link)) == strength
+
+  below = shape.side_below(link)
+  if shape.parents[link] == link {
+    prove is_whole(shape.parents, below)
+    prove every edge in checked.edges { not separates(below, edge.a, edge.b) }
+    return
+  }
+
+  prove is_cut_of(shape.parents, link, below)
+  prove every cut: List<Bool> {
+    if is_cut_of(shape.parents, link, cut) {
+      capacity_across(checked.edges, cut) == capacity_across(checked.edges, below)
+    }
+  } by {
+    differences = side_where(
+      checked.node_count(),
+      node => separates(cut, node, link) != separates(below, node, link),
+    )
+    prove is_whole(shape.parents, differences)
+    prove every node in 0..checked.node_count() { not separates(differences, node, link) }
+    prove every edge in checked.edges {
+      separates(cut, edge.a, edge.b) == separates(below, edge.a, edge.b)
+    }
+  }
+}
+
 // The list has the link above each node but the root, in the tree's order.
 spec fn CutTree.are_links(self, listed: [Link]) -> Bool {
   listed.size == max(@tree.order.size - 1, 0) and every at, link in listed {
