@@ -30,6 +30,7 @@ pub type Network {
 pub fn Network.new(node_count: Size, edges: [Edge]) -> Network fails NetworkError {
   claim succeeds == is_acceptable(node_count, edges)
   claim if succeeds { result.edges == edges and result.node_count() == node_count }
+  claim if fails NetworkError(reason) { reason.is_true_of(node_count, edges) }
   claim never panics
 
   var degrees = List.filled(node_count, 0)
@@ -74,6 +75,18 @@ pub fn Network.edges_across(self, side: [Bool]) -> List<Size> {
 pub spec fn is_acceptable(node_count: Int, edges: [Edge]) -> Bool {
   (every edge in edges { is_valid(edge, node_count) })
     and every node in 0..node_count { degree(edges, node) <= Int.max_value() }
+}
+
+// A refusal names an edge or a node that really has that fault.
+pub spec fn NetworkError.is_true_of(self, node_count: Int, edges: [Edge]) -> Bool {
+  match self {
+    :unknown_node(at) =>
+      edges.get(at) is some(edge) and not (0 <= edge.a < node_count and 0 <= edge.b < node_count)
+    :negative_capacity(at) => edges.get(at) is some(edge) and edge.capacity < 0
+    :too_much_capacity(node) => any at in 0..edges.size {
+      degree(edges[..at + 1], node) > Int.max_value()
+    }
+  }
 }
 
 pub spec fn is_valid(edge: Edge, node_count: Int) -> Bool {

@@ -66,6 +66,7 @@ pub type CutTree {
 // may have parallel edges and edges from a node to itself.
 pub fn CutTree.new(node_count: Size, edges: [Edge]) -> CutTree fails NetworkError {
   claim succeeds == network.is_acceptable(node_count, edges)
+  claim if fails NetworkError(reason) { reason.is_true_of(node_count, edges) }
   claim if succeeds {
     result.network.edges == edges and result.node_count() == node_count
   }
@@ -183,6 +184,7 @@ pub fn CutTree.strength(self, a: Int, b: Int) -> Int fails PairError {
   claim never panics
   claim terminates
   claim fails == not @is_pair(a, b)
+  claim if fails PairError(reason) { reason.is_true_of(@node_count(), a, b) }
   claim if succeeds { is_strength(@network.edges, a, b, result) }
   claim if succeeds { @is_least_on_path(a, b, result) }
 
@@ -195,6 +197,7 @@ pub fn CutTree.cut(self, a: Int, b: Int) -> Cut fails PairError {
   claim never panics
   claim terminates
   claim fails == not @is_pair(a, b)
+  claim if fails PairError(reason) { reason.is_true_of(@node_count(), a, b) }
   claim if succeeds { @is_cut(result) and result.side[a] and not result.side[b] }
   claim if succeeds { is_strength(@network.edges, a, b, result.strength) }
 
@@ -292,6 +295,7 @@ fn CutTree.leaders(self, threshold: Int) -> List<Size> {
 // The node whose link to its parent is the weakest on the path from a to b.
 fn CutTree.weakest_link(self, a: Int, b: Int) -> Size fails PairError {
   claim fails == not @is_pair(a, b)
+  claim if fails PairError(reason) { reason.is_true_of(@node_count(), a, b) }
   claim if succeeds {
     result < @node_count()
       and @tree.parents[result] != result
@@ -328,6 +332,13 @@ fn CutTree.cut_above(self, node: Size) -> Cut {
 
 pub spec fn CutTree.is_pair(self, a: Int, b: Int) -> Bool {
   0 <= a < @tree.parents.size and 0 <= b < @tree.parents.size and a != b
+}
+
+pub spec fn PairError.is_true_of(self, node_count: Int, a: Int, b: Int) -> Bool {
+  match self {
+    :unknown_node(node) => (node == a or node == b) and not 0 <= node < node_count
+    :same_node(node) => node == a and node == b
+  }
 }
 
 pub spec fn CutTree.is_least_on_path(self, a: Int, b: Int, value: Int) -> Bool {
