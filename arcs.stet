@@ -20,7 +20,6 @@ pub fn Arcs.new(network: Network) -> Arcs {
 
   var arcs_by_node = List.filled(network.node_count(), List<Arc>())
   for at, edge in network.edges {
-    invariant arcs_by_node.size == network.node_count()
     invariant every node, arcs in arcs_by_node { are_arcs_from(network.edges, at, node, arcs) }
 
     if edge.a == edge.b or edge.capacity == 0 { continue }
@@ -74,15 +73,11 @@ pub fn fill(path: [Arc], edit flow: Flow, edit edges: List<Size>) -> Size {
 
   prove every step in 0..=path.size {
     end_of(flow.network.edges, flow.source, edges[..step]) == node_at(path, flow.source, step)
-  } by {
-    follows_arcs(flow.network.edges, flow.source, path, edges, step)
   }
 
+  // A path that used an edge twice would visit one of its ends twice.
   prove every later in 0..path.size {
     every step in 0..later { edges[step] != edges[later] }
-  } by {
-    prove node_at(path, flow.source, step) != node_at(path, flow.source, later)
-    prove node_at(path, flow.source, step) != node_at(path, flow.source, later + 1)
   }
 
   prove node_at(path, flow.source, 0) != node_at(path, flow.source, path.size)
@@ -111,15 +106,6 @@ pub spec fn is_path(edges: [Edge], source: Int, path: [Arc]) -> Bool {
     and every later in 0..=path.size {
       every step in 0..later { node_at(path, source, step) != node_at(path, source, later) }
     }
-}
-
-proof fn follows_arcs(edges: [Edge], source: Int, path: [Arc], used: [Size], steps: Int) {
-  require is_path(edges, source, path), 0 <= steps <= path.size
-  require used.size == path.size, every step, edge in used { edge == path[step].edge }
-  claim end_of(edges, source, used[..steps]) == node_at(path, source, steps)
-  decreases steps
-
-  if steps > 0 { follows_arcs(edges, source, path, used, steps - 1) }
 }
 
 pub spec fn Arc.is_from(self, edges: [Edge], node: Int) -> Bool {

@@ -28,7 +28,6 @@ pub fn by_leader(leaders: [Size]) -> Groups {
       }
     }
 
-    invariant are_in_order(members)
     invariant every nodes in members {
       every done in nodes { done < node }
     }

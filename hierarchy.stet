@@ -35,6 +35,7 @@ pub fn of_links(node_count: Size, take links: List<Link>) -> Hierarchy {
   var groups = List<NestedGroup>(), group_of_link = List<Size>()
   spec var tops = List<Size>()
   for at, link in links {
+    // Each link so far has started a group, or shares that of the tied link that next joins it.
     invariant are_made_from(groups, links, of_link, group_of_link, tops)
     invariant are_nested(groups) and group_of_link.size == at
     invariant every group in groups {
@@ -55,6 +56,8 @@ pub fn of_links(node_count: Size, take links: List<Link>) -> Hierarchy {
 
   for node, join in of_node {
     invariant are_made_from(groups, links, of_link, group_of_link, tops)
+
+    // Each node so far is in the group of the link that first joins it to another.
     invariant are_placed(groups, of_node[..node], group_of_link)
     invariant are_nested(groups) and has_each_node_once(groups)
     invariant every group in groups {

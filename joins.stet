@@ -20,9 +20,6 @@ pub fn of_links(node_count: Size, weakest_first: [Link]) -> Joins {
   var of_link = List<Size?>.filled(weakest_first.size, none)
   var pieces = UnionFind.new(), latest_link = List<Size?>.filled(node_count, none)
   for at, link in reverse weakest_first {
-    invariant of_node.size == node_count
-      and latest_link.size == node_count
-      and of_link.size == weakest_first.size
     invariant every node: Size {
       pieces.smallest_in_set(node) == piece(weakest_first, at, node)
     }

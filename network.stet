@@ -63,9 +63,6 @@ pub fn Network.edges_across(self, side: [Bool]) -> List<Size> {
 
   var across = List<Size>()
   for at, edge in @edges {
-    invariant are_across(@edges[..at], side, across)
-    invariant capacity_of(@edges, across) == capacity_across(@edges[..at], side)
-
     if side[edge.a] != side[edge.b] { across.push(at) }
   }
 

@@ -74,7 +74,8 @@ pub fn Search.maximize(
     invariant identical(@arcs, old @arcs)
       and flow.source == old flow.source
       and identical(flow.network, old flow.network)
-    invariant every end in flow.ends { (old flow.ends).has(end) or is_sink(end) }
+
+    // Each round adds to the flow.
     decreases Int.max_value() - flow.value
 
     @clear()
@@ -243,6 +244,8 @@ fn Search.fill_levels(
     invariant every step in 0..path.size { not is_sink(node_at(path, flow.source, step)) }
     invariant flow.value > old flow.value
       or (identical(flow, old flow) and @has_skipped_only_dead_ends(flow, is_sink))
+
+    // Each pass sends some flow, gives up on an arc, or takes the path a level further.
     decreases (
       Int.max_value() - flow.value,
       @untried(),
@@ -296,14 +299,8 @@ fn Search.next_step(edit self, node: Size, flow: Flow) -> Arc? {
   claim never panics
 
   while @next_arcs[node] < @arcs.starts[node + 1] {
-    invariant identical(@arcs, old @arcs)
-      and @levels == old @levels
-      and identical(@fronts, old @fronts)
     invariant @next_arcs == (old @next_arcs).with_item_at(node, @next_arcs[node])
       and (old @next_arcs)[node] <= @next_arcs[node] <= @arcs.starts[node + 1]
-    invariant every skipped in (old @next_arcs)[node]..@next_arcs[node] {
-      not @can_step(node, @arcs.all[skipped], flow)
-    }
 
     decreases @arcs.starts[node + 1] - @next_arcs[node]
 

@@ -27,7 +27,6 @@ pub fn Tree.new(take parents: List<Size>) -> Tree {
   spec root = root_of(parents)
   var children = List.filled(parents.size, List<Size>()), order = List<Size>()
   for node, parent in parents {
-    invariant children.size == parents.size
     invariant order == if root < node { [root] } else { [] }
     invariant every above, below in children { are_children(parents, node, above, below) }
 
@@ -38,7 +37,6 @@ pub fn Tree.new(take parents: List<Size>) -> Tree {
   for rank in 0..parents.size {
     invariant ranks.size == parents.size and rank <= order.size
     invariant order.all_distinct(node => node) and every node in order { node < parents.size }
-    invariant parents.size == 0 or (order.size > 0 and order[0] == root)
     invariant every done in 0..rank { ranks[order[done]] == done }
 
     // A node is listed once its parent has been ranked.
@@ -53,7 +51,6 @@ pub fn Tree.new(take parents: List<Size>) -> Tree {
     }
 
     node = order[rank]
-    prove not order[..rank].has(node)
     prove every child in children[node] { not order.has(child) }
     ranks[node] = rank
     order.extend(children[node])
@@ -116,7 +113,6 @@ pub fn Tree.subtree(self, top: Size) -> List<Bool> {
 
   var side = List.filled(@parents.size, false)
   for done, node in @order {
-    invariant side.size == @parents.size
     invariant every other, flag in side { flag == (@ranks[other] < done and @is_below(other, top)) }
 
     side[node] = node == top or side[@parents[node]]
@@ -202,7 +198,6 @@ proof fn has_every_node(parents: [Size], root: Int, nodes: [Size]) {
   claim nodes.size >= parents.size
 
   prove is_whole(parents, side_of(nodes, parents.size))
-  prove every node in 0..parents.size { not separates(side_of(nodes, parents.size), node, root) }
 
   pigeonhole(range_list(0, parents.size), node => node, nodes.map(node => Int(node)))
 }

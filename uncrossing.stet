@@ -115,9 +115,7 @@ proof fn uncross_from(
   if next == parents.size {
     // Every node but the hub is in one of its branches.
     reached = side_where(count, node => node == hub or is_inside(settled, node))
-    prove is_whole(parents, reached)
     prove every node in 0..count { not separates(reached, node, root) }
-    prove is_uncrossed(parents, hub, given, side)
     return
   }
 
@@ -176,6 +174,8 @@ proof fn moving_is_free(network: Network, side: [Bool], cut: [Bool], near: Int, 
     network.node_count(),
     node => not separates(cut, node, far) and not separates(side, node, far),
   )
+
+  // So the core has at least the cut's capacity, which leaves no more than the side's for the rest.
   prove separates(core, near, far)
   adds_up(network.edges, moved(network.node_count(), side, cut, far), core, side, cut)
 }

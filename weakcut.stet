@@ -107,8 +107,6 @@ fn cut_capacities(checked: Network, shape: Tree) -> List<Int> {
 
   var capacities = List.filled(shape.parents.size, 0)
   for at, edge in checked.edges {
-    invariant capacities.size == shape.parents.size
-
     // Each link has the capacity of its cut among the edges so far.
     invariant every link, capacity in capacities {
       capacity == capacity_across(checked.edges[..at], shape.side_below(link))
@@ -162,7 +160,6 @@ pub fn CutTree.links(self) -> List<Link> {
   }
 
   listed = @linked_nodes().map(node => @link_above(node))
-  prove @are_links(listed)
   prove every at, link in listed { is_split_at(listed, at, @tree.side_below(link.a)) }
   prove every a in 0..@node_count() {
     every b in 0..@node_count() {
@@ -172,6 +169,8 @@ pub fn CutTree.links(self) -> List<Link> {
     }
   } by {
     joined_if_holds(self, listed, a, b, least)
+
+    // The other way, any split between the two has a link across it, which is never overstated.
     holds_if_joined(self, listed, a, b, least)
   }
 

@@ -37,14 +37,6 @@ spec fn strengths_after(before: Links, node: Size, strength: Int, side: [Size]) 
 proof fn stays_a_tree(before: [Size], root: Int, node: Size, side: [Size], after: [Size]) {
   require is_tree(before, root), can_split(before, node, side), are_split(before, node, side, after)
   claim is_tree(after, root)
-
-  prove every split: List<Bool> {
-    if is_whole(after, split) { is_whole(before, split) }
-  } by {
-    prove not separates(split, node, after[node])
-    prove not separates(split, before[node], after[before[node]])
-    prove not separates(split, node, before[node])
-  }
 }
 
 // The links of the nodes that are done keep their cuts, and the new link gets one too.

@@ -109,9 +109,7 @@ proof fn groups_follow_links(build: Build) {
     in_if_member(build, group, node)
   }
 
-  prove every at, link in links { has_member(groups, build.group_of_link[at], link.a) } by {
-    member_if_in(build, at, link.a)
-  }
+  prove every at, link in links { has_member(groups, build.group_of_link[at], link.a) }
 
   prove every group, top in build.tops {
     every a in 0..build.of_node.size {
@@ -135,7 +133,6 @@ proof fn groups_follow_links(build: Build) {
       }
     }
   } by {
-    pieces_grow(links, top, earlier, node, links[top].a)
     prove is_in(links, earlier, links[top].a)
   }
 }
@@ -156,20 +153,6 @@ proof fn joined_if_same_piece(links: [Link], from: Int, a: Int, b: Int) {
   claim if piece(links, from, a) == piece(links, from, b) {
     are_joined(links, a, b, links[from].strength)
   }
-
-  joined_to_piece(links, from, a, links[from].strength)
-  joined_to_piece(links, from, b, links[from].strength)
-}
-
-proof fn joined_to_piece(links: [Link], from: Int, node: Int, least: Int) {
-  require 0 <= from, every at in from..links.size { links[at].strength >= least }
-  claim are_joined(links, node, piece(links, from, node), least)
-  decreases max(links.size - from, 0)
-
-  if from >= links.size { return }
-  joined_to_piece(links, from + 1, node, least)
-  joined_to_piece(links, from + 1, links[from].a, least)
-  joined_to_piece(links, from + 1, links[from].b, least)
 }
 
 // No link of a group's strength or more leads out of its top's piece.
@@ -189,11 +172,9 @@ proof fn top_is_whole(build: Build, group: Int, a: Int, b: Int) {
       is_in(links, top, link.a) == is_in(links, top, link.b)
     }
   } by {
-    prove piece(links, at, link.a) == piece(links, at, link.b)
     if at >= top {
       pieces_grow(links, at, top, link.a, link.b)
     } else {
-      prove not is_in(links, at, links[top].a)
       pieces_grow(links, top, at, link.a, links[top].a)
       pieces_grow(links, top, at, link.b, links[top].a)
     }
@@ -254,25 +235,12 @@ proof fn order_is_ignored(groups: [NestedGroup], sorted: [Link], given: [Link], 
   require is_permutation(sorted, given), are_groups_of(groups, sorted, node_count)
   claim are_groups_of(groups, given, node_count)
 
-  prove every link in sorted { given.has(link) }
-  prove every link in given { sorted.has(link) }
   prove every group in groups {
     every a in 0..node_count {
       every b in 0..node_count {
         are_joined(sorted, a, b, group.strength) == are_joined(given, a, b, group.strength)
       }
     }
-  }
-}
-
-// All that's above a group is within the one at the top.
-proof fn is_under_top(groups: [NestedGroup], inner: Int, middle: Int, top: Int) {
-  require 0 <= top < groups.size, groups[top].parent is none, is_within(groups, inner, middle)
-  claim is_within(groups, inner, top) == is_within(groups, middle, top)
-  decreases inner
-
-  if inner != middle and groups[inner].parent is some(parent) {
-    is_under_top(groups, parent, middle, top)
   }
 }
 
@@ -283,7 +251,5 @@ pub proof fn member_is_under_top(groups: [NestedGroup], at: Int, node: Int, top:
 
   prove every inner in 0..groups.size {
     if is_within(groups, inner, at) { is_within(groups, inner, top) == is_within(groups, at, top) }
-  } by {
-    is_under_top(groups, inner, at, top)
   }
 }

@@ -238,12 +238,4 @@ proof fn arcs_below(nodes: [Size], arcs: Arcs, end: Int) {
 
   if end == 0 { return }
   arcs_below(nodes, arcs, end - 1)
-  if nodes.find_where(node => node == end - 1) is some(at) {
-    sum_differs_at(
-      nodes,
-      at,
-      node => if node < end { arcs_at(arcs.starts, node) } else { 0 },
-      node => if node < end - 1 { arcs_at(arcs.starts, node) } else { 0 },
-    )
-  }
 }

@@ -16,7 +16,6 @@ proof fn has_its_strength(checked: Network, shape: Tree, link: Size, strength: I
   below = shape.side_below(link)
   if shape.parents[link] == link {
     prove is_whole(shape.parents, below)
-    prove every edge in checked.edges { not separates(below, edge.a, edge.b) }
     return
   }
 
@@ -56,8 +55,6 @@ proof fn joined_if_holds(cuts: CutTree, listed: [Link], a: Int, b: Int, least: I
   if a == b or not holds(cuts.network.edges, a, b, least) { return }
   (later, earlier) = if cuts.tree.ranks[a] > cuts.tree.ranks[b] { (a, b) } else { (b, a) }
   prove separates(cuts.tree.side_below(later), a, b)
-  prove cuts.strengths[later] >= least
-  prove listed[cuts.tree.ranks[later] - 1].a == later
   joined_if_holds(cuts, listed, cuts.tree.parents[later], earlier, least)
 }
 
@@ -173,7 +170,6 @@ proof fn has_one_top(cuts: CutTree, nested: [NestedGroup], top: Int) {
     }
 
     prove any a in 0..cuts.node_count() { has_member(nested, top, a) }
-    prove every b in 0..cuts.node_count() { has_member(nested, top, b) }
     prove any b in 0..cuts.node_count() { has_member(nested, 0, b) }
   }
 }
