@@ -59,7 +59,8 @@ takes 10 to 20 s.
 
 ## What's proved
 A *split* is any way to put the nodes on two sides. splits.stet and links.stet have the definitions.
-For any tree that `CutTree.new` returns:
+- Every valid network gets its tree. `CutTree.new` ends without a panic, whatever the network's shape,
+  and even with capacities at the limit of an Int.
 - A strength is exactly the least capacity across any split that separates the pair.
 - `links()` is a tree on all the nodes. The smallest value on its path between two nodes is their
   strength, and removing a link leaves the two sides of a weakest cut between its ends.
@@ -72,16 +73,20 @@ For any tree that `CutTree.new` returns:
 - The hierarchy has just the groups of two or more nodes that any threshold gives, each once and with
   its least strength. They're weakest first, and each but the first is inside a weaker parent that
   lists it. `members` lists a group's nodes in ascending order.
-- A network or a question is refused only for the reasons in the table, and always for those.
+- A network or a question is refused only for the reasons in the table, and always for those. The
+  edge or node that a refusal names really has that fault.
 - Every question ends without a panic, unless it asks for the members of a group that isn't there, or
   for the hierarchy of more than 2^32 nodes.
 
-**These rest on checks that run on every build.** The search for flows and cuts isn't proved. Each
-path that it finds is checked against the capacities, each link that moves against the cut that moves
-it, and each finished link against the capacity of its own cut. It's proved that a tree which passes
-gives the answers above, so a bug in the search would panic or hang, and couldn't give a wrong answer.
+**Where the proofs stop.** They assume that memory doesn't run out, and say that a call ends but not
+how soon. They take the claims of Stet's std and graph libraries as given, including one that isn't
+proved there: that a sort only asks for the keys of its own items.
 
-**Only tested:** that building a tree ends without a panic, and which reason a refusal gives. The
-tests compare small networks with a model that tries every split, and those of up to 500 nodes with
-plain flows, in six shapes and with capacities up to the limit of an Int. test/large.stet builds
-networks of 20,000 nodes.
+**Checked at run time too.** Each path that the search finds is checked against the capacities, each
+link that moves against the cut that moves it, and each finished link against the capacity of its own
+cut. It's proved that these checks always pass.
+
+**Only tested:** the wording of refusals, and the demo. Speed is only measured, by bench/main.stet.
+The tests also try the rules above without the claims' definitions. They compare small networks with a
+model that tries every split, and those of up to 500 nodes with plain flows, in six shapes and with
+capacities up to the limit of an Int. test/large.stet builds networks of 20,000 nodes.
