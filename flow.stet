@@ -115,7 +115,7 @@ pub fn Flow.send(edit self, path: [Size], amount: Int) {
 
 // All of a flow has to cross any split that has its source on one side and its ends on the other.
 pub proof fn no_cut_is_below(flow: Flow, side: List<Bool>) {
-  require encloses(side, flow.source, flow.ends)
+  require side.size <= Size.max_items(), encloses(side, flow.source, flow.ends)
   claim capacity_across(flow.network.edges, side) >= flow.value
 
   leaving_fits(flow.network.edges, flow.carried, side, flow.source)

@@ -193,7 +193,7 @@ spec fn are_children(parents: [Size], count: Int, above: Int, below: [Size]) -> 
 
 // A list that has the root, and has each other node just if it has its parent, has them all.
 proof fn has_every_node(parents: [Size], root: Int, nodes: [Size]) {
-  require is_tree(parents, root), nodes.has(root), parents.size <= 1 << 48
+  require is_tree(parents, root), nodes.has(root), parents.size <= Size.max_items()
   require every node, parent in parents { nodes.has(node) == nodes.has(parent) }
   claim nodes.size >= parents.size
 

@@ -47,6 +47,7 @@ pub proof fn uncross(
 ) {
   require parents.size == network.node_count(), is_tree(parents, root), parents.has(hub)
   require has_weakest_branches(network.edges, parents, strengths)
+  require parents.size <= Size.max_items(), given.size <= Size.max_items()
   claim any side: List<Bool> {
     is_uncrossed(parents, hub, given, side)
       and capacity_across(network.edges, side) <= capacity_across(network.edges, given)
@@ -102,6 +103,7 @@ proof fn uncross_from(
 ) {
   require parents.size == network.node_count(), is_tree(parents, root), parents.has(hub)
   require has_weakest_branches(network.edges, parents, strengths)
+  require parents.size <= Size.max_items(), side.size <= Size.max_items()
   require 0 <= next <= parents.size, is_uncrossed_before(parents, hub, given, next, settled, side)
   require capacity_across(network.edges, side) <= capacity_across(network.edges, given)
   claim any even: List<Bool> {
