@@ -41,6 +41,8 @@ fn main() {
 demo/main.stet is a whole program, which finds the weak spots of a backbone with named sites. Build it
 with `stet build demo/main.stet -o tmp/demo`, and run `tmp/demo`.
 
+Your project's first `stet prove` proves part of this package again, which takes about a minute.
+
 ## Speed
 Building takes one maximum flow for each node, and most of those stay near their source. A strength
 takes time in proportion to the pair's path in the tree, and a cut to the size of the network. These
@@ -90,3 +92,4 @@ cut. It's proved that these checks always pass.
 The tests also try the rules above without the claims' definitions. They compare small networks with a
 model that tries every split, and those of up to 500 nodes with plain flows, in six shapes and with
 capacities up to the limit of an Int. test/large.stet builds networks of 20,000 nodes.
+slow/importer.sh, which CI doesn't run, adds the package to a new project and proves it there.
