@@ -73,3 +73,15 @@ fn with_capacities(
 
   edges
 }
+
+// The first nodes are hubs, and each of the others is a site with edges to some of them.
+pub fn sites_on_hubs(node_count: Size, hub_count: Size, edges_per_site: Size) -> Sample {
+  var rng = random.new(1), edges = List<Edge>()
+  for site in hub_count..node_count {
+    for _ in 0..edges_per_site {
+      edges.push(Edge { a: site, b: rng.below(hub_count), capacity: rng.between(1, 100) })
+    }
+  }
+
+  Sample { node_count, edges }
+}

@@ -1,0 +1,22 @@
+#!/bin/sh
+# Checks that the work of building a tree keeps in step with the network's size. It counts work and
+# doesn't time it, so a busy machine can't change the verdict.
+set -e
+
+# The work for a network of $1 nodes, which a helper in shapes.tests makes from `node_count`.
+work() {
+  stet eval weakcut.stet --cost "node_count = $1; _ = tree_of(shapes.$2)" |
+    sed -n '/=> ok$/,$s/.*cost: \([0-9]*\) units of work.*/\1/p'
+}
+
+# Four times the nodes take 4 times the work if it's linear, and 16 times if it's quadratic.
+check() {
+  small=$(work 2000 "$1")
+  large=$(work 8000 "$1")
+  echo "$1: $small units of work for 2,000 nodes, and $large for 8,000"
+  [ "$large" -lt $((6 * small)) ] || status=1
+}
+
+status=0
+check 'sites_on_hubs(node_count, 3, 2)'
+exit $status
