@@ -74,13 +74,23 @@ fn with_capacities(
   edges
 }
 
-// The first nodes are hubs, and each of the others is a site with edges to some of them.
-pub fn sites_on_hubs(node_count: Size, hub_count: Size, edges_per_site: Size) -> Sample {
+// The first nodes are hubs, and each of the others is a site with edges to some of them. A backbone
+// that's wider than all the sites' edges lines the hubs up, so that they're far apart in the tree.
+pub fn sites_on_hubs(
+  node_count: Size,
+  hub_count: Size,
+  edges_per_site: Size,
+  has_backbone: Bool,
+) -> Sample {
   var rng = random.new(1), edges = List<Edge>()
   for site in hub_count..node_count {
     for _ in 0..edges_per_site {
       edges.push(Edge { a: site, b: rng.below(hub_count), capacity: rng.between(1, 100) })
     }
+  }
+
+  if has_backbone {
+    for hub in 1..hub_count { edges.push(Edge { a: hub - 1, b: hub, capacity: 1 << 40 }) }
   }
 
   Sample { node_count, edges }

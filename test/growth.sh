@@ -18,5 +18,12 @@ check() {
 }
 
 status=0
-check 'sites_on_hubs(node_count, 3, 2)'
+for hubs in 1 2 3 5 12 30; do
+  for edges_per_site in 1 2 4; do
+    for has_backbone in false true; do
+      check "sites_on_hubs(node_count, $hubs, $edges_per_site, $has_backbone)"
+    done
+  done
+done
+
 exit $status
