@@ -5,9 +5,11 @@
 part proofs/gusfield
 
 import ./flow { Flow, blocked_cut_is_within, encloses, is_within_degree, no_cut_is_below }
+import ./links { Link }
 import ./network { Network }
 import ./search { Search }
 import ./splits { capacity_across, holds, separates, side_of }
+import ./ties { Ties }
 import ./tree { is_cut_of, is_tree, is_whole, root_of }
 import ./uncrossing { has_cut, is_uncrossed, uncross }
 
@@ -44,11 +46,13 @@ pub fn find_links(network: Network) -> Links {
     strengths: List.filled(order.size, 0),
   }
 
-  var search = Search.new(network), flow = Flow.new(network)
+  var search = Search.new(network), flow = Flow.new(network), ties = Ties.new(network)
   for turn in 1..order.size {
     invariant identical(links.network, network)
       and identical(search.arcs.network, network)
       and identical(flow.network, network)
+      and identical(ties.network, network)
+    invariant ties.threshold >= network.degrees[order[turn - 1]]
 
     // A node has no children until it has had its turn.
     invariant every parent in links.parents { order[..turn].has(parent) }
@@ -60,17 +64,17 @@ pub fn find_links(network: Network) -> Links {
     node = order[turn]
     prove not order[..turn].has(node)
     parent = links.parents[node]
-    degree = network.degrees[node]
+
+    // No flow exceeds its source's degree, so a node that's tied that strongly to the sink can be a
+    // sink too. Most flows then end a few edges from their source, and don't cross the network.
+    ties.lower_to(network.degrees[node])
     flow.restart(node)
-    side = search.maximize(
-      edit flow,
-      parent,
-      other => other != node and links.is_tied(other, parent, degree),
-    )
+    side =
+      search.maximize(edit flow, parent, other => other != node and ties.are_tied(other, parent))
 
     proof is_within_degree(flow)
     proof blocked_cut_is_within(flow, side)
-    if not flow.ends.all(end => links.is_tied(end, parent, flow.value)) {
+    if flow.value > ties.threshold or not flow.ends.all(end => ties.are_tied(end, parent)) {
       panic("a flow has to end at nodes that are tied to its sink")
     }
 
@@ -81,6 +85,7 @@ pub fn find_links(network: Network) -> Links {
       if encloses(split, node, flow.ends) { no_cut_is_below(flow, split) }
     }
 
+    ties.add(Link { a: node, b: parent, strength: flow.value })
     spec before = links
     links.split(node, flow.value, side)
     proof stays_a_tree(before.parents, root, node, side, links.parents)
@@ -92,28 +97,18 @@ pub fn find_links(network: Network) -> Links {
   links
 }
 
-// Taking the nodes in this order gives each later flow many sinks (see `is_tied`).
+// Taking the nodes in this order gives each later flow many sinks, and lets the threshold of the
+// ties only fall.
 fn best_connected_first(network: Network) -> List<Size> {
   claim result.size == network.node_count() and result.all_distinct(node => node)
   claim every node in result { node < result.size }
+  claim every at in 1..result.size {
+    network.degrees[result[at - 1]] >= network.degrees[result[at]]
+  }
 
   var order = List.filled_by(network.node_count(), node => Size(node))
   order.sort_by_int(node => -network.degrees[node])
   order
-}
-
-// Whether it's known already that no cut below this strength separates a from b.
-//
-// No flow exceeds its source's degree, so a node that's tied that strongly to the sink can be a
-// sink too. Most flows then end a few edges from their source, and don't have to cross the network.
-fn Links.is_tied(self, a: Size, b: Size, strength: Int) -> Bool {
-  claim if result { holds(@network.edges, a, b, strength) }
-
-  a == b or @has_link(a, b, strength) or @has_link(b, a, strength)
-}
-
-fn Links.has_link(self, child: Size, parent: Size, strength: Int) -> Bool {
-  @parents.get(child) == parent and @strengths[child] >= strength
 }
 
 // Records a weakest cut between a node and its parent. `side` has the nodes on the node's side.

@@ -40,11 +40,11 @@ pub fn Ties.new(network: Network) -> Ties {
   }
 }
 
+// This has an answer for any numbers, since the search's claims ask it about any node.
 pub fn Ties.are_tied(self, a: Size, b: Size) -> Bool {
-  require a < @network.node_count(), b < @network.node_count()
   claim if result { holds(@network.edges, a, b, @threshold) }
 
-  @leaders[a] == @leaders[b]
+  @leaders.get(a) is some(leader) and @leaders.get(b) == leader
 }
 
 // The link ties its ends once `lower_to` has come down to its strength.
