@@ -21,6 +21,8 @@
 ## Other rules
 - Parallel edges count separately, and a cut lists each. An edge from a node to itself is allowed,
   is never in a cut, and doesn't count toward the limit on a node's capacities.
+- A network with several faults is refused for the first that's met, taking its edges in order. So a
+  node can have too much capacity even if a negative one comes later.
 - An edge of capacity 0 still connects its ends, so a cut lists it if it's between the two sides.
 - A network in pieces still gets one tree, whose pieces are joined by links of strength 0.
 - If several cuts tie, any one may be returned, but always the same one for the same list of edges.

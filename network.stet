@@ -80,9 +80,8 @@ pub spec fn NetworkError.is_true_of(self, node_count: Int, edges: [Edge]) -> Boo
     :unknown_node(at) =>
       edges.get(at) is some(edge) and not (0 <= edge.a < node_count and 0 <= edge.b < node_count)
     :negative_capacity(at) => edges.get(at) is some(edge) and edge.capacity < 0
-    :too_much_capacity(node) => any at in 0..edges.size {
-      degree(edges[..at + 1], node) > Int.max_value()
-    }
+    :too_much_capacity(node) => node < node_count
+      and any at in 0..edges.size { degree(edges[..at + 1], node) > Int.max_value() }
   }
 }
 

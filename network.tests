@@ -22,6 +22,13 @@ test "only the capacities at one node have to fit in an Int" {
   expect Network.new(3, [edge(0, 1, most), edge(2, 1, 1)]) fails :too_much_capacity(1)
 }
 
+test "a network with several faults is refused for the first, taking its edges in order" {
+  (full, negative, stray) = (edge(0, 1, Int.max_value()), edge(0, 1, -5), edge(0, 9, 1))
+  expect Network.new(2, [full, edge(0, 1, 1), negative]) fails :too_much_capacity(0)
+  expect Network.new(2, [full, negative, full]) fails :negative_capacity(1)
+  expect Network.new(2, [full, stray, negative]) fails :unknown_node(1)
+}
+
 test "a refusal names what to mend" {
   expect "{NetworkError.unknown_node(3)}" == "edge 3 ends at a node that isn't in the network"
   expect "{NetworkError.negative_capacity(3)}" == "edge 3 has a negative capacity"
