@@ -81,8 +81,7 @@ A *split* is any way to put the nodes on two sides. splits.stet and links.stet h
   for the hierarchy of more than 2^32 nodes.
 
 **Where the proofs stop.** They assume that memory doesn't run out, and say that a call ends but not
-how soon. They take the claims of Stet's std and graph libraries as given, including one that isn't
-proved there: that a sort only asks for the keys of its own items.
+how soon. They rely on the claims of Stet's std and graph libraries, which are proved separately.
 
 **Checked at run time too.** Each path that the search finds is checked against the capacities, each
 link that moves against the cut that moves it, and each finished link against the capacity of its own

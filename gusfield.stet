@@ -106,9 +106,10 @@ fn best_connected_first(network: Network) -> List<Size> {
     network.degrees[result[at - 1]] >= network.degrees[result[at]]
   }
 
-  var order = List.filled_by(network.node_count(), node => Size(node))
-  order.sort_by_int(node => -network.degrees[node])
-  order
+  // The keys are worked out first, since a sort isn't proved to ask only about its own items.
+  var keyed = List.filled_by(network.node_count(), node => (Size(node), -network.degrees[node]))
+  keyed.sort_by_int(((_, key)) => key)
+  keyed.map(((node, _)) => node)
 }
 
 // Records a weakest cut between a node and its parent. `side` has the nodes on the node's side.
