@@ -1,10 +1,25 @@
-// Times the package on networks of several shapes. Its argument is the number of nodes.
+// Times the package on networks of several shapes. Its arguments are the number of nodes, and the
+// name of a shape if just one is wanted.
 import random { Rng }
 import ../weakcut { CutTree, Edge }
 
 const query_count = 100_000
 
-type Shape = random_dense | random_sparse | hubs | grid | even_grid | chain_of_rings
+// A slow shape is only timed if it's named, since it can take minutes or days.
+table Shape         | is_slow: Bool {
+  random_dense      | false
+  random_sparse     | false
+  hubs              | false
+  two_of_three_hubs | false
+  tree              | false
+  grid              | false
+  even_grid         | false
+  chain_of_rings    | false
+  uneven_grid       | true
+  chain             | true
+  ring              | true
+  ring_with_backups | true
+}
 
 fn edges_of(shape: Shape, node_count: Size, edit rng: Rng) -> List<Edge> {
   var ends = List<(Int, Int)>()
@@ -21,7 +36,8 @@ fn edges_of(shape: Shape, node_count: Size, edit rng: Rng) -> List<Edge> {
         (a, b) = rng.choice(ends) else (0, 0)
         ends.push((node, if rng.chance(0.5) { a } else { b }))
       }
-      :grid | :even_grid => {
+      :two_of_three_hubs => if node >= 3 { ends.extend([(node, node % 3), (node, (node + 1) % 3)]) }
+      :grid | :even_grid | :uneven_grid => {
         if node % width > 0 { ends.push((node, node - 1)) }
         if node >= width { ends.push((node, node - width)) }
       }
@@ -29,27 +45,46 @@ fn edges_of(shape: Shape, node_count: Size, edit rng: Rng) -> List<Edge> {
         ends.push((node, node - 1))
         if node % 10 == 0 { ends.push((node, node - 10)) }
       }
+      :tree => ends.push((node, rng.below(node)))
+      :chain => ends.push((node, node - 1))
+      :ring => {
+        ends.push((node, node - 1))
+        if node == 1 { ends.push((0, node_count - 1)) }
+      }
+      // Node 0 is a hub, which each site of the ring has a thin edge to.
+      :ring_with_backups => ends.extend([(node, node % (node_count - 1) + 1), (node, 0)])
     }
   }
 
   ends.map(((a, b)) => Edge {
     a,
     b,
-    capacity: if shape is :even_grid { 1 } else { rng.between(1, 100) },
+    capacity: match shape {
+      :even_grid => 1
+      :uneven_grid => 1 << rng.below(30)
+      :ring_with_backups => if b == 0 { 1 } else { 1000 * rng.between(1, 100) }
+      else => rng.between(1, 100)
+    },
   })
 }
 
 fn usage() -> u8 {
-  Log.line("usage: bench NODES, where NODES is at least 2")
+  Log.line("usage: bench NODES [SHAPE], where NODES is at least 2")
   2
 }
 
 fn main() -> u8 {
-  [argument] = Env.args() else return usage()
-  node_count = argument.to_int() else return usage()
-  if node_count < 2 { return usage() }
+  arguments = Env.args()
+  node_count = arguments.first()?.to_int() else return usage()
+  shapes = Shape.all.filter(shape => match arguments {
+    [_] => not shape.is_slow
+    [_, name] => name == shape.name
+    else => false
+  })
 
-  for shape in Shape.all {
+  if node_count < 2 or shapes.is_empty() { return usage() }
+
+  for shape in shapes {
     var rng = random.new(1)
     edges = edges_of(shape, node_count, edit rng)
     start = Clock.monotonic()
