@@ -6,6 +6,13 @@
 - **What is a node's strength with itself?** No cut separates a node from itself, so asking fails.
 - **Is a negative capacity an "integer capacity"?** No. Such an edge is refused, since a tree can't
   hold the weakest cuts of a network that has one.
+- **How large a network has to be quick?** The spec doesn't say. Most shapes take seconds for 100,000
+  nodes, but README.md lists some whose time grows with the square or the cube of their size. Cutting
+  the network at its bridges first should mend chains and trees. The cube needs another kind of flow
+  search than whole paths, with new proofs.
+- **May a very large capacity stand for an edge that can't fail?** Only while each node's capacities
+  add up to an Int. So `Int.max_value()` beside any other capacity is refused, even if every strength
+  would fit. Counting in 128 bits would accept it, but each edge would take more memory.
 
 ## Rules that must always hold
 1. A strength is never overstated: no cheaper failure of edges separates the two nodes.

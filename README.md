@@ -44,20 +44,30 @@ with `stet build demo/main.stet -o tmp/demo`, and run `tmp/demo`.
 Your project's first `stet prove` proves part of this package again, which takes about a minute.
 
 ## Speed
-Building takes one maximum flow for each node, and most of those stay near their source. A strength
-takes time in proportion to the pair's path in the tree, and a cut to the size of the network. These
-times are for 100,000 nodes on one core, from bench/main.stet:
+Building takes one maximum flow for each node. That's quick if most of them stay near their source,
+which depends on the network's shape and capacities. A strength takes time in proportion to the
+pair's path in the tree, and a cut to the size of the network. These times are for 100,000 nodes on
+one core, from bench/main.stet:
 
 | Network | Edges | To build | A strength |
 |-|-:|-:|-:|
-| A grid | 200,000 | 2 s | 0.1 µs |
-| A few large hubs | 200,000 | 2 s | 0.3 µs |
-| Random | 500,000 | 4 s | 0.1 µs |
-| Random and sparse | 150,000 | 9 s | 0.1 µs |
-| One long chain of rings | 110,000 | 20 s | 30 µs |
+| Each site on two of three hubs | 200,000 | 0.2 s | 0.1 µs |
+| Hubs of many sizes | 200,000 | 1 s | 0.1 µs |
+| A grid, with capacities from 1 to 100 | 200,000 | 3 s | 0.1 µs |
+| Random | 500,000 | 3 s | 0.1 µs |
+| Random and sparse | 150,000 | 4 s | 0.1 µs |
+| One long chain of rings | 110,000 | 23 s | 30 µs |
 
-The time for a long, thin network grows with the square of its length. A single ring of 20,000 nodes
-takes 10 to 20 s.
+**Some networks take far longer.** The time can grow with the square or the cube of their size, and
+a build has no limit on it. These are the slow ones that are known:
+
+| Network | Nodes | To build | For twice the nodes |
+|-|-:|-:|-:|
+| A random tree | 200,000 | 11 s | 4 times as long |
+| A chain | 20,000 | 6 s | 4 times |
+| A ring | 20,000 | 19 s | 4 times |
+| A grid, with capacities from 1 to 2^29 | 20,000 | 24 s | over 2 times |
+| A ring whose sites each have a thin edge to one hub | 2,000 | 94 s | 8 times |
 
 ## What's proved
 A *split* is any way to put the nodes on two sides. splits.stet and links.stet have the definitions.
@@ -68,7 +78,7 @@ A *split* is any way to put the nodes on two sides. splits.stet and links.stet h
   strength, and removing a link leaves the two sides of a weakest cut between its ends.
 - A pair's cut has just the edges across a weakest split, in ascending order, and their capacities add
   up to the strength. No route between the two is left once those edges are removed.
-- The weakest cut overall has nodes on both sides, and no split of the network has less capacity.
+- The weakest cut overall has nodes on both sides, and no such split has less capacity.
 - The same list of edges always gives the same cuts, even where several tie.
 - Two nodes share a group exactly when their strength meets the threshold, so raising the threshold
   only splits groups. No group is empty or has a node twice, and groups and members are in order.
@@ -87,7 +97,10 @@ how soon. They rely on the claims of Stet's std and graph libraries, which are p
 link that moves against the cut that moves it, and each finished link against the capacity of its own
 cut. It's proved that these checks always pass.
 
-**Only tested:** the wording of refusals, and the demo. Speed is only measured, by bench/main.stet.
+**Only tested:** the wording of refusals, which of several faults is named, and the demo. So is speed:
+test/growth.sh checks that the work for sites around 1 to 30 hubs keeps in step with their number, and
+other shapes are only measured, by bench/main.stet.
+
 The tests also try the rules above without the claims' definitions. They compare small networks with a
 model that tries every split, and those of up to 500 nodes with plain flows, in six shapes and with
 capacities up to the limit of an Int. test/large.stet builds networks of 20,000 nodes.
