@@ -28,10 +28,6 @@ pub fn by_leader(leaders: [Size]) -> Groups {
       }
     }
 
-    invariant every nodes in members {
-      every done in nodes { done < node }
-    }
-
     group = group_led_by[leader] else members.size
     if group == members.size {
       group_led_by[leader] = group

@@ -52,6 +52,8 @@ pub fn find_links(network: Network) -> Links {
       and identical(search.arcs.network, network)
       and identical(flow.network, network)
       and identical(ties.network, network)
+
+    // The degrees only fall, so the ties that are known still count for this node.
     invariant ties.threshold >= network.degrees[order[turn - 1]]
 
     // A node has no children until it has had its turn.
@@ -62,7 +64,6 @@ pub fn find_links(network: Network) -> Links {
     }
 
     node = order[turn]
-    prove not order[..turn].has(node)
     parent = links.parents[node]
 
     // No flow exceeds its source's degree, so a node that's tied that strongly to the sink can be a

@@ -90,7 +90,5 @@ proof fn keeps_cuts(
         is_cut_of(after.parents, if link == parent { parents_link } else { link }, cut)
       }
     }
-  } by {
-    prove if is_cut_of(before.parents, link, cut) { not separates(cut, node, parent) }
   }
 }

@@ -109,8 +109,6 @@ proof fn groups_follow_links(build: Build) {
     in_if_member(build, group, node)
   }
 
-  prove every at, link in links { has_member(groups, build.group_of_link[at], link.a) }
-
   prove every group, top in build.tops {
     every a in 0..build.of_node.size {
       every b in 0..build.of_node.size {
