@@ -1,18 +1,7 @@
 # Notes
 
 ## Open questions about the spec
-- **Do two nodes have a group in common at a threshold of 0 if nothing connects them?** Yes. Their
-  strength is 0, which meets the threshold, so all nodes are in one group at 0 and below.
-- **What is a node's strength with itself?** No cut separates a node from itself, so asking fails.
-- **Is a negative capacity an "integer capacity"?** No. Such an edge is refused, since a tree can't
-  hold the weakest cuts of a network that has one.
-- **How large a network has to be quick?** The spec doesn't say. Most shapes take seconds for 100,000
-  nodes, but README.md lists some whose time grows with the square or the cube of their size. Cutting
-  the network at its bridges first should mend chains and trees. The cube needs another kind of flow
-  search than whole paths, with new proofs.
-- **May a very large capacity stand for an edge that can't fail?** Only while each node's capacities
-  add up to an Int. So `Int.max_value()` beside any other capacity is refused, even if every strength
-  would fit. Counting in 128 bits would accept it, but each edge would take more memory.
+None.
 
 ## Rules that must always hold
 1. A strength is never overstated: no cheaper failure of edges separates the two nodes.
@@ -24,8 +13,17 @@
    threshold only ever splits groups.
 6. Every valid network gets its tree. An invalid one is refused with a reason, and never gets a
    wrong answer.
+7. Carrying out a plan gives exactly the strength that it states, and no purchase within the offers
+   reaches that strength for less.
+8. No purchase reaches a target that was called out of reach, or gets more strength from a budget
+   than its plan.
+9. A plan's list of edges always gets a tree, and asking for a plan changes no other answer.
 
 ## Other rules
+- All nodes share a group at a threshold of 0 or less, even if nothing connects them.
+- No number stands for an edge that can't fail. So `Int.max_value()` beside any other capacity at the
+  same node is refused, even if every strength would fit.
+- The shapes that README.md lists as slow to build may stay slow.
 - Parallel edges count separately, and a cut lists each. An edge from a node to itself is allowed,
   is never in a cut, and doesn't count toward the limit on a node's capacities.
 - A network with several faults is refused for the first that's met, taking its edges in order. So a
@@ -38,3 +36,13 @@
 - `groups` includes groups of one node. The hierarchy has only groups of two or more, each once and
   weakest first, and lists the others as `lone_nodes`.
 - Asking the hierarchy for the members of a group that it doesn't have is a caller's bug, and panics.
+- A plan for 20,000 sites in a meshed core, metro rings and spurs, with an offer on every edge, takes
+  seconds at most, even with capacities in bits per second.
+- Among equally cheap plans, one with the fewest units in all is taken. If they still tie, any may be
+  returned, but always the same one for the same input. A budget gets the very plan that its strength
+  would get as a target.
+- An offer to widen an edge from a node to itself is treated like one to lay such an edge. It's
+  checked for faults, is never bought, and doesn't count toward the limit on a node's capacities.
+- Bad offers are refused even if nothing needs buying. A request with several faults is refused for
+  the first of these: the pair, each offer in order (its edge or nodes, its price, its limit), a
+  node's capacities, and then the budget or the target.
