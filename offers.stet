@@ -64,3 +64,27 @@ pub fn Market.new(network: Network, offers: [Offer]) -> Market fails OfferError 
 
   Market { network, offers: copy offers, full }
 }
+
+// The total price of some units of each offer, or none if it doesn't fit in an Int.
+pub fn Market.price_of(self, bought: [Int]) -> Int? {
+  var total = 0
+  for at, offer in @offers {
+    total = try total.checked_add(try offer.price.checked_mul(bought[at]))
+  }
+
+  total
+}
+
+// The network's edges once some units of each offer have been bought.
+pub fn Market.upgraded(self, bought: [Int]) -> List<Edge> {
+  var edges = copy @network.edges
+  for at, offer in @offers {
+    if bought[at] == 0 { continue }
+    match offer.work {
+      :widen(position) => edges[position].capacity += bought[at]
+      :lay(a, b) => edges.push(Edge { a, b, capacity: bought[at] })
+    }
+  }
+
+  edges
+}

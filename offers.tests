@@ -55,3 +55,19 @@ test "a refusal names what to mend" {
   expect "{OfferError.too_much_capacity(3)}"
     == "with every offer bought, the capacities at node 3 add up to more than an Int holds"
 }
+
+test "old edges keep their places, and the new ones that were bought follow in order" {
+  network = chain()
+  offers = [lay(2, 0, 1, 9), widen(1, 1, 9), lay(0, 1, 1, 9), widen(1, 1, 9), lay(1, 0, 1, 9)]
+  market = Market.new(network, offers)
+  expect market.upgraded([0, 0, 0, 0, 0]) == network.edges
+  expect market.upgraded([1, 2, 0, 3, 4])
+    == edges_of([(0, 1, 10), (1, 2, 15), (2, 2, 7), (2, 0, 1), (1, 0, 4)])
+}
+
+test "a purchase has a price unless one offer's part or the total doesn't fit" {
+  (network, most) = (chain(), Int.max_value())
+  market = Market.new(network, [widen(0, 3, 9), widen(1, most, 9)])
+  expect market.price_of([5, 0]) == 15 and market.price_of([0, 1]) == most
+  expect market.price_of([0, 2]) is none and market.price_of([1, 1]) is none
+}
