@@ -1,0 +1,43 @@
+// Proposes cheapest flows through a network whose edges charge for what they carry, either way.
+
+import ./cost { Cost, free }
+import ./network { Network }
+import ./routing { Routing }
+import ./simplex { Simplex }
+
+// The positions of the arcs that an edge's flow takes from its node a, and from its node b.
+type Lanes { forward: Size, backward: Size }
+
+pub type Router { node_count: Size, simplex: Simplex, lanes: List<Lanes> }
+
+pub fn Router.new(network: Network, costs: [Cost], source: Size, sink: Size) -> Router {
+  var simplex = Simplex.new(network.node_count(), source, sink), lanes = List<Lanes>()
+  for at, edge in network.edges {
+    room = u64(edge.capacity)
+    if costs[at] == free {
+      // Undoing a free edge's flow is the same as sending some the other way.
+      forward = simplex.add(edge.a, edge.b, room, room, free)
+      lanes.push(Lanes { forward, backward: forward + 1 })
+    } else {
+      forward = simplex.add(edge.a, edge.b, room, 0, costs[at])
+      lanes.push(Lanes { forward, backward: simplex.add(edge.b, edge.a, room, 0, costs[at]) })
+    }
+  }
+
+  Router { node_count: network.node_count(), simplex, lanes }
+}
+
+// The network has to have room for the amount.
+pub fn Router.route(edit self, amount: Int) -> Routing {
+  @simplex.send(amount)
+  var values = List<Cost>()
+  for node in 0..@node_count { values.push(free.minus(@simplex.to_root(node))) }
+  Routing { carried: @lanes.map(lanes => @carried(lanes)), values }
+}
+
+fn Router.carried(self, lanes: Lanes) -> Int {
+  difference = i128(@simplex.room(lanes.backward)) - @simplex.room(lanes.forward)
+
+  // On a free edge, what one lane loses the other gains.
+  Int(if lanes.backward == lanes.forward + 1 { difference / 2 } else { difference })
+}
