@@ -1,12 +1,5 @@
 import ./model { edges_of }
-
-pub fn widen(edge: Int, price: Int, limit: Int) -> Offer {
-  Offer { work: :widen(edge), price, limit }
-}
-
-pub fn lay(a: Int, b: Int, price: Int, limit: Int) -> Offer {
-  Offer { work: :lay(a, b), price, limit }
-}
+import ./purchases { lay, widen }
 
 // A chain of three nodes, whose last also has an edge to itself.
 fn chain() -> Network {

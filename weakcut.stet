@@ -12,18 +12,26 @@ import ./hierarchy { are_distinct, has_member }
 import ./joins
 import ./links { are_joined, is_split_at }
 import ./network { Network }
+import ./offers { Market }
+import ./plans
 import ./splits {
   are_across, capacity_across, capacity_of, holds, is_strength, separates, side_where,
 }
 import ./tree { Tree, is_cut_of, is_tree, is_whole, root_of }
 import ./uncrossing { has_cut }
 
+pub type Bottleneck = plans.Bottleneck
 pub type Edge = network.Edge
 pub type Groups = groups.Groups
 pub type Hierarchy = hierarchy.Hierarchy
 pub type Link = links.Link
 pub type NestedGroup = hierarchy.NestedGroup
 pub type NetworkError = network.NetworkError
+pub type Offer = offers.Offer
+pub type OfferError = offers.OfferError
+pub type Plan = plans.Plan
+pub type PlanError = plans.PlanError
+pub type Work = offers.Work
 
 // Why a question about two nodes was refused. No cut separates a node from itself.
 pub type PairError = unknown_node(Int) | same_node(Int)
@@ -261,6 +269,14 @@ pub fn CutTree.hierarchy(self) -> Hierarchy {
   }
 
   nested
+}
+
+// The cheapest purchase that gives a and b at least the target as their strength. Of those that are
+// as cheap, it has the fewest units in all.
+pub fn CutTree.plan_for_target(self, a: Int, b: Int, offered: [Offer], target: Int) -> Plan
+    fails PairError | OfferError | PlanError {
+  _ = @strength(a, b)
+  plans.for_target(Market.new(@network, offered), a, b, target)
 }
 
 // For each node, the highest one that it can climb to by links that meet the threshold.
