@@ -24,13 +24,14 @@ pub data Plan {
 pub data Bottleneck { strength: Int, side: List<Bool> }
 
 // Why a target or a budget got no plan. The bottleneck is what's left with every offer bought.
-pub type PlanError = out_of_reach(Bottleneck) | price_too_large
+pub type PlanError = out_of_reach(Bottleneck) | price_too_large | negative_budget
 
 PlanError is Shown {
   fn text(self) -> Text {
     match self {
       :out_of_reach(best) => "with every offer bought, the strength is only {best.strength}"
       :price_too_large => "the cheapest plan's price is more than an Int holds"
+      :negative_budget => "the budget is negative"
     }
   }
 }
@@ -49,6 +50,26 @@ pub fn for_target(market: Market, a: Size, b: Size, target: Int) -> Plan fails P
   }
 
   Plan { bought, price, strength: bottleneck(after, a, b).strength, edges }
+}
+
+// `current` is the pair's strength with nothing bought.
+pub fn for_budget(market: Market, a: Size, b: Size, current: Int, budget: Int) -> Plan
+    fails PlanError {
+  if budget < 0 { fail :negative_budget }
+
+  costs = costs_in(market)
+  var router = Router.new(market.full, costs, a, b)
+  var low = current, high = bottleneck(market.full, a, b).strength
+  while low < high {
+    // A guess at most doubles the strength, since a flow far beyond the budget can take much
+    // longer.
+    guess = low + 1 + min((high - low - 1) / 2, low)
+    price = market.price_of(cheapest(market, costs, edit router, a, b, guess))
+    if price is some(total) and total <= budget { low = guess } else { high = guess - 1 }
+  }
+
+  // This starts afresh, so that the guesses don't decide which of several tied plans is taken.
+  for_target(market, a, b, low)
 }
 
 // What a unit costs on each edge of the network with everything bought.

@@ -21,10 +21,12 @@ test "case 1: cuts that tie are widened together, and a target that's met buys n
   expect tree.strength(0, 2) == 10
 }
 
-test "case 2: a new edge is bought as far as it's cheaper" {
+test "case 2: a new edge is bought as far as it's cheaper, and a budget may leave money over" {
   offers = [widen(0, 3, 20), widen(1, 4, 20), lay(0, 2, 6, 2)]
   expect chain().plan_for_target(0, 2, offers, 15)
     == plan([3, 3, 2], 33, 15, [(0, 1, 13), (1, 2, 13), (0, 2, 2)])
+  expect chain().plan_for_budget(0, 2, offers, 32).summary() == ([2, 2, 2], 26, 14)
+  expect chain().plan_for_budget(0, 2, offers, 5).summary() == ([0, 0, 0], 0, 10)
 }
 
 test "case 3: a second bottleneck is widened too, and a target out of reach shows the last" {
@@ -48,11 +50,14 @@ test "case 4: a larger plan needn't contain a smaller one" {
   large = plan([1, 0, 1, 1, 1], 8, 2, [(0, 1, 1), (2, 3, 1), (0, 2, 1), (1, 3, 1)])
   expect tree.plan_for_target(0, 3, offers, 1) == small
   expect tree.plan_for_target(0, 3, offers, 2) == large
+  expect tree.plan_for_budget(0, 3, offers, 7) == small
+  expect tree.plan_for_budget(0, 3, offers, 1000) == large
 }
 
 test "case 5: free capacity isn't ordered needlessly" {
   offers = [widen(0, 0, 5), widen(1, 0, 5), lay(0, 2, 0, 5), lay(1, 1, 0, 5)]
   expect chain().plan_for_target(0, 2, offers, 12).summary() == ([0, 0, 2, 0], 0, 12)
+  expect chain().plan_for_budget(0, 2, offers, 0).summary() == ([5, 5, 5, 0], 0, 20)
 }
 
 test "case 6: only the price of the plan itself has to fit in an Int" {
@@ -64,6 +69,9 @@ test "case 6: only the price of the plan itself has to fit in an Int" {
     strength: 4 * huge + 1,
     side: [true, false],
   })
+
+  expect tree.plan_for_budget(0, 1, offers, Int.max_value()).summary()
+    == ([2_305_843_009_213_693_951, 0], 9_223_372_036_854_775_804, 2_305_843_009_213_693_951)
 }
 
 test "case 7: a bad pair or offer is refused, even if nothing needs buying" {
@@ -79,6 +87,14 @@ test "case 7: a bad pair or offer is refused, even if nothing needs buying" {
   expect tree.plan_for_target(0, 3, [good], 5) fails PairError.unknown_node(3)
 }
 
+test "case 7: a negative budget is refused, after the pair and the offers" {
+  (tree, good, budget) = (chain(), widen(0, 1, 1), each(-1, Int.min_value()))
+  expect tree.plan_for_budget(0, 2, [good], budget) fails PlanError.negative_budget
+  expect tree.plan_for_budget(0, 2, [good, widen(2, 1, 1)], budget) fails OfferError.unknown_edge(1)
+  expect tree.plan_for_budget(1, 1, [good], budget) fails PairError.same_node(1)
+  expect tree.plan_for_budget(0, 3, [good], budget) fails PairError.unknown_node(3)
+}
+
 test "a plan can take a strength to the limit of an Int, and its units in all beyond it" {
   most = Int.max_value()
   (half, rest) = (most / 2, most - most / 2)
@@ -86,12 +102,14 @@ test "a plan can take a strength to the limit of an Int, and its units in all be
   found = CutTree.new(4, []).plan_for_target(0, 3, offers, most)
   expect found.summary() == ([half, half, half, rest], rest, most)
   expect CutTree.new(4, found.edges).strength(0, 3) == most
+  expect CutTree.new(4, []).plan_for_budget(0, 3, offers, each(rest, most)) == found
 }
 
 test "a refusal says why there's no plan" {
   expect "{PlanError.out_of_reach(Bottleneck { strength: 37, side: [] })}"
     == "with every offer bought, the strength is only 37"
   expect "{PlanError.price_too_large}" == "the cheapest plan's price is more than an Int holds"
+  expect "{PlanError.negative_budget}" == "the budget is negative"
 }
 
 fn Plan.outcome(self) -> Outcome {
@@ -122,5 +140,18 @@ test "each target gets one of the best of all purchases, or is rightly refused" 
     expect best.has(found.outcome())
     expect found.edges == after_buying(given, offers, found.bought).edges
     expect CutTree.new(given.node_count, found.edges).strength(1, 0) == found.strength
+  }
+}
+
+test "each budget gets the best plan for the highest strength that it can buy" {
+  (given, offers) = small_market(each(0..400))
+  tree = CutTree.new(given.node_count, given.edges)
+  all = outcomes(given, offers, 0, 1)
+  prices = all.map(outcome => outcome.price).filter(price => price <= Int.max_value())
+  for budget in Set.of(prices + prices.map(price => max(price - 1, 0)) + [Int.max_value()]) {
+    most = try all.filter(outcome => outcome.price <= budget).map(outcome => outcome.strength).max()
+    found = tree.plan_for_budget(0, 1, offers, Int(budget))
+    expect best_for(all, most).has(found.outcome())
+    expect found == tree.plan_for_target(0, 1, offers, most)
   }
 }

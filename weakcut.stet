@@ -279,6 +279,14 @@ pub fn CutTree.plan_for_target(self, a: Int, b: Int, offered: [Offer], target: I
   plans.for_target(Market.new(@network, offered), a, b, target)
 }
 
+// The plan for the highest strength between a and b that the budget can buy. Money may be left
+// over.
+pub fn CutTree.plan_for_budget(self, a: Int, b: Int, offered: [Offer], budget: Int) -> Plan
+    fails PairError | OfferError | PlanError {
+  current = @strength(a, b)
+  plans.for_budget(Market.new(@network, offered), a, b, current, budget)
+}
+
 // For each node, the highest one that it can climb to by links that meet the threshold.
 fn CutTree.leaders(self, threshold: Int) -> List<Size> {
   claim result.size == @node_count()
