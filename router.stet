@@ -1,5 +1,6 @@
 // Proposes cheapest flows through a network whose edges charge for what they carry, either way.
 
+import ./arcs { Arcs }
 import ./cost { Cost, free }
 import ./network { Network }
 import ./routing { Routing }
@@ -24,7 +25,32 @@ pub fn Router.new(network: Network, costs: [Cost], source: Size, sink: Size) -> 
     }
   }
 
+  start_with_free_edges(edit simplex, Arcs.new(network), costs, lanes, sink)
   Router { node_count: network.node_count(), simplex, lanes }
+}
+
+// Without this, the simplex would take a search for each node just to join them all up.
+fn start_with_free_edges(
+  edit simplex: Simplex,
+  arcs: Arcs,
+  costs: [Cost],
+  lanes: [Lanes],
+  sink: Size,
+) {
+  var is_reached = List.filled(arcs.network.node_count(), false), queue = Deque<Size>()
+  for top in [sink] + List.filled_by(is_reached.size, node => Size(node)) {
+    if not replace(edit is_reached[top], true) { queue.push_back(top) }
+    while queue.pop_front() is some(node) {
+      for arc in arcs.all[arcs.starts[node]..arcs.starts[node + 1]] {
+        if is_reached[arc.to] or costs[arc.edge] != free { continue }
+        is_reached[arc.to] = true
+        queue.push_back(arc.to)
+        simplex.start_with(
+          if arc.direction == 1 { lanes[arc.edge].backward } else { lanes[arc.edge].forward }
+        )
+      }
+    }
+  }
 }
 
 // The network has to have room for the amount.

@@ -62,6 +62,10 @@ pub fn Simplex.add(edit self, from: Size, to: Size, room: u64, room_back: u64, c
   @arcs.size - 2
 }
 
+// Makes an arc the one from its node to that node's parent, before anything is sent. It has to have
+// room, and mustn't close a cycle.
+pub fn Simplex.start_with(edit self, arc: Size) { @nodes[@arcs[arc].from].up = arc }
+
 pub fn Simplex.room(self, arc: Size) -> u64 { @arcs[arc].room }
 
 // Changes the flow to the cheapest one of this amount, which the arcs must have room for. It starts
