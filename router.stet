@@ -12,21 +12,44 @@ type Lanes { forward: Size, backward: Size }
 pub type Router { node_count: Size, simplex: Simplex, lanes: List<Lanes> }
 
 pub fn Router.new(network: Network, costs: [Cost], source: Size, sink: Size) -> Router {
-  var simplex = Simplex.new(network.node_count(), source, sink), lanes = List<Lanes>()
-  for at, edge in network.edges {
+  var simplex = Simplex.new(network.node_count(), source, sink)
+
+  // An edge that can't carry anything gets no arcs, and its two lanes stay the same.
+  var lanes = List.filled(network.edges.size, Lanes { forward: 0, backward: 0 })
+  arcs = Arcs.new(network)
+  for at in neighbors_together(arcs) {
+    edge = network.edges[at]
     room = u64(edge.capacity)
     if costs[at] == free {
       // Undoing a free edge's flow is the same as sending some the other way.
       forward = simplex.add(edge.a, edge.b, room, room, free)
-      lanes.push(Lanes { forward, backward: forward + 1 })
+      lanes[at] = Lanes { forward, backward: forward + 1 }
     } else {
       forward = simplex.add(edge.a, edge.b, room, 0, costs[at])
-      lanes.push(Lanes { forward, backward: simplex.add(edge.b, edge.a, room, 0, costs[at]) })
+      lanes[at] = Lanes { forward, backward: simplex.add(edge.b, edge.a, room, 0, costs[at]) }
     }
   }
 
-  start_with_free_edges(edit simplex, Arcs.new(network), costs, lanes, sink)
+  start_with_free_edges(edit simplex, arcs, costs, lanes, sink)
   Router { node_count: network.node_count(), simplex, lanes }
+}
+
+// The edges that can carry anything, in the order of a depth-first search. The simplex tries its
+// arcs in order, and it's several times as fast if those that it tries together are near each
+// other.
+fn neighbors_together(arcs: Arcs) -> List<Size> {
+  var is_done = List.filled(arcs.network.node_count(), false), edges = List<Size>()
+  var stack = List.filled_by(is_done.size, node => Size(node))
+  while stack.pop() is some(node) {
+    if replace(edit is_done[node], true) { continue }
+    for arc in arcs.all[arcs.starts[node]..arcs.starts[node + 1]] {
+      if is_done[arc.to] { continue }
+      edges.push(arc.edge)
+      stack.push(arc.to)
+    }
+  }
+
+  edges
 }
 
 // Without this, the simplex would take a search for each node just to join them all up.

@@ -24,7 +24,7 @@ type Node {
 const prohibitive = Cost { price: 1 << 120, units: 0 }
 
 // How many arcs are compared before the best of them is taken.
-const block_size = 128
+const block_size = 64
 
 pub type Simplex {
   arcs: List<Arc> = [],
