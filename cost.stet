@@ -16,3 +16,6 @@ pub fn Cost.minus(self, other: Cost) -> Cost {
 pub fn Cost.is_below(self, other: Cost) -> Bool {
   @price < other.price or (@price == other.price and @units < other.units)
 }
+
+// A cost as one number, for proofs. No count of units comes near the weight of a price of 1.
+pub spec fn Cost.weight(self) -> Int { @price * (1 << 120) + @units }
