@@ -6,6 +6,7 @@ part proofs/routing
 import ./cost { Cost, free }
 import ./network { Edge, Network }
 import ./splits { is_inside, separates, side_where }
+import ./upgrades { item }
 
 pub data Routing {
   // What each edge carries from its node a to its node b, which is negative for the other way.
@@ -94,5 +95,3 @@ pub spec fn width_across(edges: [Edge], widths: [Int], side: [Bool]) -> Int {
 pub spec fn total_weight(costs: [Cost], widths: [Int]) -> Int {
   range_list(0, costs.size).sum(at => costs[at].weight() * item(widths, at))
 }
-
-pub spec fn item(numbers: [Int], at: Int) -> Int { numbers.get(at) else 0 }

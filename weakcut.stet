@@ -19,6 +19,7 @@ import ./splits {
 }
 import ./tree { Tree, is_cut_of, is_tree, is_whole, root_of }
 import ./uncrossing { has_cut }
+import ./upgrades { are_acceptable, can_afford, is_cheapest }
 
 pub type Bottleneck = plans.Bottleneck
 pub type Edge = network.Edge
@@ -275,6 +276,21 @@ pub fn CutTree.hierarchy(self) -> Hierarchy {
 // as cheap, it has the fewest units in all.
 pub fn CutTree.plan_for_target(self, a: Int, b: Int, offered: [Offer], target: Int) -> Plan
     fails PairError | OfferError | PlanError {
+  claim (fails PairError) == not @is_pair(a, b)
+  claim if fails PairError(reason) { reason.is_true_of(@node_count(), a, b) }
+  claim (fails OfferError)
+    == (@is_pair(a, b) and not are_acceptable(offered, @node_count(), @network.edges))
+  claim if fails OfferError(reason) { reason.is_true_of(offered, @node_count(), @network.edges) }
+  claim if fails PlanError(reason) {
+    reason.is_true_of(@node_count(), @network.edges, offered, a, b, target)
+  }
+
+  claim if succeeds {
+    result.is_sound(@node_count(), @network.edges, offered, a, b)
+      and result.strength >= target
+      and is_cheapest(@network.edges, offered, result.bought, a, b, target)
+  }
+
   _ = @strength(a, b)
   plans.for_target(Market.new(@network, offered), a, b, target)
 }
@@ -283,6 +299,18 @@ pub fn CutTree.plan_for_target(self, a: Int, b: Int, offered: [Offer], target: I
 // over.
 pub fn CutTree.plan_for_budget(self, a: Int, b: Int, offered: [Offer], budget: Int) -> Plan
     fails PairError | OfferError | PlanError {
+  claim (fails PairError) == not @is_pair(a, b)
+  claim if fails PairError(reason) { reason.is_true_of(@node_count(), a, b) }
+  claim (fails OfferError)
+    == (@is_pair(a, b) and not are_acceptable(offered, @node_count(), @network.edges))
+  claim if fails OfferError(reason) { reason.is_true_of(offered, @node_count(), @network.edges) }
+  claim if fails PlanError(reason) { reason is :negative_budget and budget < 0 }
+  claim if succeeds {
+    result.is_sound(@node_count(), @network.edges, offered, a, b)
+      and 0 <= result.price <= budget
+      and not can_afford(@network.edges, offered, a, b, result.strength + 1, budget)
+  }
+
   current = @strength(a, b)
   plans.for_budget(Market.new(@network, offered), a, b, current, budget)
 }
