@@ -69,23 +69,7 @@ pub fn find_links(network: Network) -> Links {
     // No flow exceeds its source's degree, so a node that's tied that strongly to the sink can be a
     // sink too. Most flows then end a few edges from their source, and don't cross the network.
     ties.lower_to(network.degrees[node])
-    flow.restart(node)
-    side =
-      search.maximize(edit flow, parent, other => other != node and ties.are_tied(other, parent))
-
-    proof is_within_degree(flow)
-    proof blocked_cut_is_within(flow, side)
-    if flow.value > ties.threshold or not flow.ends.all(end => ties.are_tied(end, parent)) {
-      panic("a flow has to end at nodes that are tied to its sink")
-    }
-
-    // A split either has all the flow's ends on the parent's side, or cuts one off from the parent.
-    prove every split: List<Bool> {
-      if separates(split, node, parent) { capacity_across(network.edges, split) >= flow.value }
-    } by {
-      if encloses(split, node, flow.ends) { no_cut_is_below(flow, split) }
-    }
-
+    side = weakest_side(edit search, edit flow, ties, node, parent)
     ties.add(Link { a: node, b: parent, strength: flow.value })
     spec before = links
     links.split(node, flow.value, side)
@@ -96,6 +80,50 @@ pub fn find_links(network: Network) -> Links {
   proof pigeonhole_in_range(order, node => node, 0, order.size)
 
   links
+}
+
+// The nodes on the source's side of a weakest cut between two nodes. The flow's value is then their
+// strength.
+pub fn weakest_side(
+  edit search: Search,
+  edit flow: Flow,
+  ties: Ties,
+  source: Size,
+  sink: Size,
+) -> List<Size> {
+  proved require identical(search.arcs.network, ties.network)
+    and identical(flow.network, ties.network)
+  proved require source < ties.network.node_count()
+    and sink < ties.network.node_count()
+    and source != sink
+    and ties.threshold >= ties.network.degrees[source]
+  claim identical(search.arcs.network, ties.network) and identical(flow.network, ties.network)
+  claim result.has(source)
+    and not result.has(sink)
+    and every node in result { node < ties.network.node_count() }
+  claim holds(ties.network.edges, source, sink, flow.value)
+  claim capacity_across(ties.network.edges, side_of(result, ties.network.node_count()))
+    <= flow.value
+  claim never panics
+  claim terminates
+
+  flow.restart(source)
+  side = search.maximize(edit flow, sink, other => other != source and ties.are_tied(other, sink))
+
+  proof is_within_degree(flow)
+  proof blocked_cut_is_within(flow, side)
+  if flow.value > ties.threshold or not flow.ends.all(end => ties.are_tied(end, sink)) {
+    panic("a flow has to end at nodes that are tied to its sink")
+  }
+
+  // A split either has all the flow's ends on the sink's side, or cuts one off from the sink.
+  prove every split: List<Bool> {
+    if separates(split, source, sink) { capacity_across(ties.network.edges, split) >= flow.value }
+  } by {
+    if encloses(split, source, flow.ends) { no_cut_is_below(flow, split) }
+  }
+
+  side
 }
 
 // Taking the nodes in this order gives each later flow many sinks, and lets the threshold of the

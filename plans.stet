@@ -6,13 +6,15 @@
 part proofs/plans
 
 import ./cost { Cost, free }
-import ./flow { Flow, blocked_cut_is_within, encloses, no_cut_is_below }
+import ./flow { Flow }
+import ./gusfield { weakest_side }
 import ./network { Edge, Network, is_acceptable }
 import ./offers { Market, Offer, are_listed, full_capacity, is_within_full }
 import ./router { Router }
 import ./routing { Routing, costs_least, is_enough, is_wide_enough, total_weight, width_across }
 import ./search { Search }
 import ./splits { capacity_across, holds, is_strength, separates, side_of }
+import ./ties { Ties }
 import ./upgrades {
   can_afford, capacity_after, crosses, everything, is_cheapest, is_loop, is_purchase, is_upgrade,
   item, reaches, total_price,
@@ -170,8 +172,7 @@ fn bottleneck(network: Network, a: Size, b: Size) -> Bottleneck {
   claim terminates
 
   var search = Search.new(network), flow = Flow.new(network)
-  flow.restart(a)
-  nodes = search.maximize(edit flow, b, other => other == b)
+  nodes = weakest_side(edit search, edit flow, Ties.new(network), a, b)
   var side = List.filled(network.node_count(), false)
   for at, node in nodes {
     invariant every other, flag in side { flag == nodes[..at].has(other) }
@@ -180,13 +181,6 @@ fn bottleneck(network: Network, a: Size, b: Size) -> Bottleneck {
   }
 
   prove side == side_of(nodes, network.node_count())
-  proof blocked_cut_is_within(flow, nodes)
-  prove every split: List<Bool> {
-    if separates(split, a, b) { capacity_across(network.edges, split) >= flow.value }
-  } by {
-    no_cut_is_below(flow, split)
-  }
-
   Bottleneck { strength: flow.value, side }
 }
 
