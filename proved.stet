@@ -4,7 +4,8 @@ import ./hierarchy { has_member }
 import ./links { is_split_at }
 import ./network { is_acceptable }
 import ./splits { holds, is_strength, separates }
-import ./weakcut { CutTree, Edge }
+import ./upgrades { are_acceptable, is_purchase, reaches, total_price }
+import ./weakcut { CutTree, Edge, Offer }
 
 // No route from a to b is left once the edges of their cut have been removed. Each step of a route
 // is an edge's position, and the node that it leads to.
@@ -113,4 +114,63 @@ pub fn hierarchy_follows_groups(cuts: CutTree, a: Size, b: Size, threshold: Int)
   }
 
   group_of[a] != group_of[b]
+}
+
+// Whoever buys a plan gets a network that has a tree, and the strength that they were promised.
+pub fn plan_keeps_its_word(
+  cuts: CutTree,
+  a: Int,
+  b: Int,
+  offered: [Offer],
+  amount: Int,
+  is_budget: Bool,
+) -> Bool {
+  claim succeeds and result
+
+  plan = (if is_budget {
+    cuts.plan_for_budget(a, b, offered, amount)
+  } else {
+    cuts.plan_for_target(a, b, offered, amount)
+  }) catch _ {
+    return true
+  }
+
+  CutTree.new(cuts.node_count(), plan.edges).strength(a, b) == plan.strength
+}
+
+// Nobody is sold anything for a target that they've already met, even if it's free.
+pub fn met_target_buys_nothing(
+  node_count: Size,
+  edges: [Edge],
+  a: Size,
+  b: Size,
+  offered: [Offer],
+  target: Int,
+) -> Bool {
+  require a < node_count, b < node_count, a != b
+  claim if is_acceptable(node_count, edges)
+      and are_acceptable(offered, node_count, edges)
+      and holds(edges, a, b, target) {
+    succeeds and result
+  }
+
+  spec nothing = offered.map(_ => 0)
+  prove if are_acceptable(offered, node_count, edges) and holds(edges, a, b, target) {
+    reaches(edges, offered, nothing, a, b, target)
+      and total_price(offered, nothing) == 0
+      and nothing.sum() == 0
+  }
+
+  plan = CutTree.new(node_count, edges).plan_for_target(a, b, offered, target)
+  prove total_price(offered, plan.bought) >= 0
+  plan.price == 0 and plan.bought.all(units => units == 0)
+}
+
+// Of several plans that tie, the same question always gets the same one.
+pub fn plans_repeat(cuts: CutTree, a: Int, b: Int, offered: [Offer], amount: Int) -> Bool
+    uses nothing {
+  claim if succeeds { result }
+
+  cuts.plan_for_target(a, b, offered, amount) == cuts.plan_for_target(a, b, offered, amount)
+    and cuts.plan_for_budget(a, b, offered, amount) == cuts.plan_for_budget(a, b, offered, amount)
 }
