@@ -1,5 +1,6 @@
-// A program that uses the package. It finds the weak spots of a small backbone network.
-import ../weakcut { Cut, CutTree, Edge, Hierarchy }
+// A program that uses the package. It finds the weak spots of a small backbone network, and plans
+// what to buy for one of them.
+import ../weakcut { Cut, CutTree, Edge, Hierarchy, Offer, Plan, PlanError }
 
 // The package numbers its nodes, so a site's number is its position in this table.
 table Site  | title: Str {
@@ -27,6 +28,14 @@ const cables: List<Edge> = [
   cable(:reykjavik, :new_york, 10),
 ]
 
+// Prices are in dollars for each Gb/s.
+const offers: List<Offer> = [
+  Offer { work: :widen(7), price: 900, limit: 100 },
+  Offer { work: :widen(8), price: 700, limit: 140 },
+  Offer { work: :widen(5), price: 200, limit: 200 },
+  Offer { work: :lay(Int(Site.amsterdam), Int(Site.ashburn)), price: 1000, limit: 400 },
+]
+
 fn cable(a: Site, b: Site, gigabits: Int) -> Edge {
   Edge { a: Int(a), b: Int(b), capacity: gigabits }
 }
@@ -48,6 +57,32 @@ fn print_group(nested: Hierarchy, at: Size, indent: Str) {
   for subgroup in nested.groups[at].subgroups { print_group(nested, subgroup, "{indent}  ") }
 }
 
+fn print_plan(heading: Str, plan: Plan) {
+  Console.print("{heading}: {plan.strength} Gb/s for ${plan.price.with_commas()}")
+  for at, gigabits in plan.bought {
+    if gigabits == 0 { continue }
+    Console.print(match offers[at].work {
+      :widen(edge) => "  Widen {title(cables[edge].a)} to {title(cables[edge].b)} by {gigabits}"
+      :lay(a, b) => "  Lay {title(a)} to {title(b)}, {gigabits}"
+    })
+  }
+}
+
+fn print_upgrade(tree: CutTree, a: Int, b: Int, target: Int) {
+  plan = tree.plan_for_target(a, b, offers, target) catch PlanError.out_of_reach(best) {
+    Console.print(
+      "{target} Gb/s is out of reach. The most is {best.strength}, without more offers to:"
+    )
+    for node, is_near in best.side {
+      if not is_near { Console.print("  {title(node)}") }
+    }
+
+    return
+  }
+
+  print_plan("The cheapest upgrade", plan)
+}
+
 fn main() {
   tree = CutTree.new(Site.all.size, cables)
   print_cut("Between Frankfurt and Chicago", tree.cut(Int(Site.frankfurt), Int(Site.chicago)))
@@ -58,4 +93,10 @@ fn main() {
 
   Console.print("What it takes to split each group:")
   print_group(tree.hierarchy(), 0, "  ")
+
+  Console.print("Between Frankfurt and Chicago again:")
+  (a, b) = (Int(Site.frankfurt), Int(Site.chicago))
+  print_upgrade(tree, a, b, 500)
+  print_plan("The most for $100,000", tree.plan_for_budget(a, b, offers, 100_000))
+  print_upgrade(tree, a, b, 700)
 }
