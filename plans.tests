@@ -1,8 +1,11 @@
 // These ask for plans as a caller does. The numbered cases are those of the ticket for plans.
 
-import ./model { edges_of }
+import random
+import ./model { Sample, edges_of }
+import ./network { Edge }
 import ./offers { Offer, OfferError }
 import ./purchases { Outcome, after_buying, best_for, lay, outcomes, small_market, widen }
+import ./shapes { Capacities, Shape, shaped }
 import ./weakcut { CutTree, PairError }
 
 fn chain() -> CutTree { CutTree.new(3, edges_of([(0, 1, 10), (1, 2, 10)])) }
@@ -153,5 +156,43 @@ test "each budget gets the best plan for the highest strength that it can buy" {
     found = tree.plan_for_budget(0, 1, offers, Int(budget))
     expect best_for(all, most).has(found.outcome())
     expect found == tree.plan_for_target(0, 1, offers, most)
+  }
+}
+
+type MediumCount = Int where 2 <= it <= 40
+
+// Part or all of each edge is taken away and offered back, so buying everything restores the
+// network.
+test "in larger networks, a budget's plan works and one more unit of strength is too dear" (
+  seed: Int,
+  node_count: MediumCount,
+  shape: Shape,
+  capacities: Capacities,
+) {
+  whole = shaped(seed, node_count, shape, capacities)
+  var rng = random.new(seed), edges = List<Edge>(), offers = List<Offer>()
+  dearest = 1 << rng.below(63)
+  for edge in whole.edges {
+    (price, limit) = (rng.between(0, dearest), edge.capacity / rng.between(1, 3))
+    offers.push(
+      if rng.chance(0.5) {
+        widen(edges.size, price, limit)
+      } else {
+        lay(edge.b, edge.a, price, limit)
+      }
+    )
+    edges.push(Edge { ..edge, capacity: edge.capacity - limit })
+  }
+
+  (tree, budget) = (CutTree.new(node_count, edges), Int.max_value() >> rng.below(64))
+  found = tree.plan_for_budget(0, 1, offers, budget)
+  expect found.price <= budget
+  expect Sample { node_count, edges: found.edges }.max_flow(0, 1) == found.strength
+  if found.strength < whole.max_flow(0, 1) {
+    next = tree.plan_for_target(0, 1, offers, found.strength + 1) catch PlanError.price_too_large {
+      return
+    }
+
+    expect next.price > budget
   }
 }
