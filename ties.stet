@@ -40,11 +40,12 @@ pub fn Ties.new(network: Network) -> Ties {
   }
 }
 
-// This has an answer for any numbers, since the search's claims ask it about any node.
+// This has an answer for any numbers, since the search's claims ask it about any node. With
+// `get` in place of the indexes, an importer's proof can't see that (slow/importer.sh).
 pub fn Ties.are_tied(self, a: Size, b: Size) -> Bool {
   claim if result { holds(@network.edges, a, b, @threshold) }
 
-  @leaders.get(a) is some(leader) and @leaders.get(b) == leader
+  a < @leaders.size and b < @leaders.size and @leaders[a] == @leaders[b]
 }
 
 // The link ties its ends once `lower_to` has come down to its strength.
