@@ -95,7 +95,14 @@ pub fn Search.maximize(
         from_sink
       }
 
-      if @fronts[turn].next == @fronts[turn].nodes.size { return @source_side(turn) }
+      if @fronts[turn].next == @fronts[turn].nodes.size {
+        side = @source_side(turn)
+
+        // Without this step the proof is near the prover's limit, and can fail for an importer.
+        proof stuck_front_blocks(self, flow, sink, turn, side)
+        return side
+      }
+
       if @advance(turn, flow, proof_only(sink), is_sink) { break }
     }
 

@@ -179,6 +179,27 @@ proof fn source_is_alive(
   }
 }
 
+// A front with nowhere left to go has followed every edge that has room across its border.
+proof fn stuck_front_blocks(search: Search, flow: Flow, sink: Size, stuck: Size, side: [Size]) {
+  require search.has_levels(flow, sink), stuck < 2
+  require search.has_followed(stuck, search.fronts[stuck].nodes.size, flow)
+  require every node in side { node < search.levels.size }
+  require every node, level in search.levels {
+    side.has(node) == if stuck == from_source { level > 0 } else { level >= 0 }
+  }
+
+  claim flow.is_blocked_in(side)
+
+  // Saying this of the levels first keeps the search short.
+  prove every from, level in search.levels {
+    every to, next in search.levels {
+      if flow.can_pass(from, to) {
+        if stuck == from_source { level <= 0 or next > 0 } else { next >= 0 or level < 0 }
+      }
+    }
+  }
+}
+
 proof fn has_arc(arcs: Arcs, flow: Flow, from: Int, to: Int) {
   require identical(arcs.network, flow.network), flow.can_pass(from, to)
   claim 0 <= from < arcs.network.node_count()
