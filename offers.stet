@@ -61,6 +61,7 @@ pub fn Market.new(network: Network, offers: [Offer]) -> Market fails OfferError 
 
   var edges = copy network.edges
   for at, offer in offers {
+    // The offers so far are valid, and each has its edge.
     invariant are_listed(network.edges, offers[..at], edges)
     invariant every done in offers[..at] {
       is_valid_offer(done, network.node_count(), network.edges)

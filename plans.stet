@@ -100,7 +100,6 @@ pub fn for_budget(market: Market, a: Size, b: Size, current: Int, budget: Int) -
   proof buying_nothing(market, a, b, current, budget)
   var low = current, high = best.strength
   while low < high {
-    invariant 0 <= low <= high <= best.strength
     invariant can_afford(market.network.edges, market.offers, a, b, low, budget)
     invariant not can_afford(market.network.edges, market.offers, a, b, high + 1, budget)
     decreases high - low
@@ -174,11 +173,7 @@ fn bottleneck(network: Network, a: Size, b: Size) -> Bottleneck {
   var search = Search.new(network), flow = Flow.new(network)
   nodes = weakest_side(edit search, edit flow, Ties.new(network), a, b)
   var side = List.filled(network.node_count(), false)
-  for at, node in nodes {
-    invariant every other, flag in side { flag == nodes[..at].has(other) }
-
-    side[node] = true
-  }
+  for node in nodes { side[node] = true }
 
   prove side == side_of(nodes, network.node_count())
   Bottleneck { strength: flow.value, side }

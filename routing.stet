@@ -35,6 +35,7 @@ pub fn Routing.is_cheapest(
   unsent[source] += amount
   unsent[sink] -= amount
   for at, edge in network.edges {
+    // The edges so far are settled, and what they carry has been counted at both ends.
     invariant every done in 0..at { @is_settled_at(network.edges, costs, done) }
     invariant every node, left in unsent {
       left == supply(node, source, sink, amount) - sent_from(network.edges, @carried, at, node)

@@ -21,8 +21,6 @@ pub proof fn full_capacity(
 
   if offers.size > 0 {
     full_capacity(edges, offers[..offers.size - 1], full[..full.size - 1], limits, side)
-  } else {
-    prove full == edges
   }
 }
 
@@ -55,9 +53,7 @@ proof fn degree_fits(market: Market, bought: [Int], count: Int, edges: [Edge], n
 
   alone = side_of([node], market.network.node_count())
   is_within_full(market, bought, count, alone)
-  is_degree(edges, market.network.node_count(), node)
   is_degree(market.full.edges, market.network.node_count(), node)
-  prove degree(market.full.edges, node) == market.full.degrees[node]
 }
 
 // A widened edge is no wider than the capacities at one of its ends, with everything bought.
@@ -78,11 +74,9 @@ proof fn has_room(market: Market, bought: [Int], at: Int, edges: [Edge]) {
     node = edges[position].a
     alone = side_of([node], market.network.node_count())
     prove separates(alone, edges[position].a, edges[position].b)
-    prove edges[position].capacity <= capacity_across(edges, alone)
     prove capacity_after(market.network.edges, market.offers[..at + 1], bought, alone)
       == capacity_across(edges, alone) + bought[at]
     is_within_full(market, bought, at + 1, alone)
     is_degree(market.full.edges, market.network.node_count(), node)
-    prove degree(market.full.edges, node) == market.full.degrees[node]
   }
 }

@@ -98,9 +98,6 @@ proof fn buys_the_cheapest(
 
   own = market.network.edges.map(edge => edge.capacity)
   used = found.carried.map(amount => amount.abs())
-  prove every cost in costs { cost.weight() >= 0 }
-  prove every at, edge in market.full.edges { item(found.carried, at).abs() <= edge.capacity }
-  prove market.is_sensible(bought)
   widths_of(market, bought, own + bought, a, b, strength)
   is_enough(found, market.full, costs, a, b, strength, own + bought)
   weighs(market, costs, bought, used, bought.size)
@@ -136,8 +133,6 @@ proof fn is_the_most(market: Market, a: Size, b: Size, best: Bottleneck) {
     if is_purchase(market.offers, bought) {
       capacity_after(market.network.edges, market.offers, bought, best.side) <= best.strength
     }
-  } by {
-    is_within_full(market, bought, market.offers.size, best.side)
   }
 }
 
@@ -146,14 +141,6 @@ proof fn reaches_zero(market: Market, a: Size, b: Size, target: Int) {
   claim every bought: List<Int> {
     reaches(market.network.edges, market.offers, bought, a, b, target)
       == reaches(market.network.edges, market.offers, bought, a, b, max(target, 0))
-  }
-
-  prove every bought: List<Int> {
-    every side: List<Bool> {
-      if is_purchase(market.offers, bought) {
-        capacity_after(market.network.edges, market.offers, bought, side) >= 0
-      }
-    }
   }
 }
 

@@ -98,10 +98,6 @@ pub proof fn is_enough(
     if separates(side, source, sink) { width_across(network.edges, widths, side) >= amount }
   } by {
     leaves_a_side(network.edges, routing.carried, side, source, sink, amount, network.node_count())
-    prove leaving(network.edges, routing.carried, side, network.node_count())
-      <= width_across(network.edges, widths, side)
-    prove -leaving(network.edges, routing.carried, side, network.node_count())
-      <= width_across(network.edges, widths, side)
   }
 }
 
@@ -184,8 +180,6 @@ proof fn has_spare(
     one_more_level(routing, network, widths, level - 1, side)
     leaves_a_side(network.edges, routing.carried, side, source, sink, amount, side.size)
     prove width_across(network.edges, widths, side) >= 0
-  } else {
-    prove every edge in network.edges { routing.climb(edge, level) == 0 }
   }
 }
 
@@ -221,7 +215,6 @@ pub proof fn costs_least(
     spare(item(widths, at), item(routing.carried, at), routing.climb(edge, top))
       <= costs[at].weight() * item(widths, at) - costs[at].weight() * item(used, at)
   } by {
-    prove routing.climb(edge, top) == routing.height(edge.b) - routing.height(edge.a)
     one_edge_saves(
       item(widths, at),
       item(routing.carried, at),
