@@ -2,14 +2,15 @@
 How much link capacity has to fail before two sites lose touch? That number is their *strength*.
 This Stet package takes an undirected network with integer capacities, and builds one Gomory-Hu tree
 that holds the strength and a weakest cut of every pair. The tree also gives the weakest cut overall,
-and the nested groups that hold together at each strength.
+and the nested groups that hold together at each strength. For a pair that's too weak, it plans the
+cheapest upgrade.
 
 ## Using it
 Add it to your project with `stet add PATH/TO/THIS/FOLDER net/weakcut`. Nodes are numbered from 0, and
 an edge is named by its position in your list.
 
 ```stet
-import net/weakcut { CutTree, Edge }
+import net/weakcut { CutTree, Edge, Offer }
 
 fn main() {
   // A triangle 0-1-2, and a node 3 that hangs from it by two thin edges.
@@ -25,6 +26,18 @@ fn main() {
   Console.print("{tree.strength(1, 2)}")  // 21
   Console.print("{tree.cut(0, 3).edges}")  // [3, 4]
   Console.print("{tree.groups(5).members}")  // [[0, 1, 2], [3]]
+
+  // What's the cheapest way to a strength of 25 between 0 and 3? And what would 20 buy?
+  offers = [
+    Offer { work: :widen(3), price: 5, limit: 30 },
+    Offer { work: :widen(4), price: 2, limit: 4 },
+    Offer { work: :lay(0, 1), price: 1, limit: 50 },
+  ]
+
+  plan = tree.plan_for_target(0, 3, offers, 25)
+  Console.print("{plan.bought} for {plan.price}")  // [18, 4, 5] for 103
+  Console.print("{CutTree.new(4, plan.edges).strength(0, 3)}")  // 25
+  Console.print("{tree.plan_for_budget(0, 3, offers, 20).strength}")  // 9
 }
 ```
 
@@ -37,11 +50,35 @@ fn main() {
 | `groups(threshold)` | The groups whose members have at least that strength with each other, as `members` lists and each node's `group_of`. |
 | `hierarchy()` | The `groups` of every threshold at once, each with its strength, parent and subgroups. Its `members(group)` lists a group's nodes. |
 | `links()` | The tree's own links, each with its two nodes and their strength. |
+| `plan_for_target(a, b, offers, target)` | The cheapest plan that gives the pair at least that strength. A target that's already met buys nothing. |
+| `plan_for_budget(a, b, offers, budget)` | The cheapest plan for the highest strength that the budget can buy. Money may be left over. |
 
-demo/main.stet is a whole program, which finds the weak spots of a backbone with named sites. Build it
-with `stet build demo/main.stet -o tmp/demo`, and run `tmp/demo`.
+demo/main.stet is a whole program, which finds the weak spots of a backbone with named sites and plans
+an upgrade. Build it with `stet build demo/main.stet -o tmp/demo`, and run `tmp/demo`.
 
 Your project's first `stet prove` proves part of this package again, which takes about a minute.
+
+## Plans
+An `Offer` either widens the edge at a position, or lays a new edge between two nodes. Any whole number
+of units up to its `limit` can be bought, each at its `price`. Offers are independent, even for the
+same edge. One from a node to itself is never bought. Among equally cheap plans, you get one with the
+fewest units in all. The tree doesn't change, so build a new one from the plan's edges.
+
+| A `Plan`'s field | What it holds |
+|-|-|
+| `bought` | The units of each offer, in the offers' order. |
+| `price` | The total price. |
+| `strength` | The pair's exact strength afterward. |
+| `edges` | The old edges in their places, with what was bought added, and then the new edges that were bought, in the offers' order. |
+
+| A refusal | When |
+|-|-|
+| `PairError` | `strength` would refuse the pair. |
+| `OfferError.unknown_edge`, `unknown_node`, `negative_price`, `negative_limit` | The offer at the position that it names has that fault, even if nothing needs buying. |
+| `OfferError.too_much_capacity` | With every offer bought in full, the capacities at the node that it names would add up to more than an Int holds. |
+| `PlanError.out_of_reach` | Buying everything misses the target. It has the highest `strength`, and the `side` flags of a weakest cut with everything bought, which are true on a's side. Another offer is needed across that cut. |
+| `PlanError.price_too_large` | The target can be reached, but its cheapest price is more than an Int holds. |
+| `PlanError.negative_budget` | The budget is below 0. |
 
 ## Speed
 Building takes one maximum flow for each node. That's quick if most of them stay near their source,
@@ -69,8 +106,22 @@ a build has no limit on it. These are the slow ones that are known:
 | A grid, with capacities from 1 to 2^29 | 20,000 | 24 s | over 2 times |
 | A ring whose sites each have a thin edge to one hub | 2,000 | 94 s | 8 times |
 
+A plan for a target takes one cheapest flow, and a budget takes a series of them. bench/plans.stet
+times five networks of 20,000 sites in a meshed core, metro rings and spurs, with an offer on every
+edge and capacities in bits per second:
+
+| The plan | For a target | For a budget |
+|-|-:|-:|
+| Doubles a pair's strength | up to 0.3 s | up to 0.8 s |
+| Multiplies it by 50 | up to 0.5 s | up to 2.5 s |
+
+**Plans are slower where they buy along very long routes,** and they have no limit on their time
+either. To multiply a strength by 10 across 20,000 nodes, a target takes 7 s on one large grid, and
+about 20 s on one ring or along a chain of new edges. A budget takes two or three times as long.
+
 ## What's proved
-A *split* is any way to put the nodes on two sides. splits.stet and links.stet have the definitions.
+A *split* is any way to put the nodes on two sides. splits.stet, links.stet and upgrades.stet have the
+definitions.
 - Every valid network gets its tree. `CutTree.new` ends without a panic, whatever the network's shape,
   and even with capacities at the limit of an Int.
 - A strength is exactly the least capacity across any split that separates the pair.
@@ -85,23 +136,42 @@ A *split* is any way to put the nodes on two sides. splits.stet and links.stet h
 - The hierarchy has just the groups of two or more nodes that any threshold gives, each once and with
   its least strength. They're weakest first, and each but the first is inside a weaker parent that
   lists it. `members` lists a group's nodes in ascending order.
-- A network or a question is refused only for the reasons in the table, and always for those. The
-  edge or node that a refusal names really has that fault.
-- Every question ends without a panic, unless it asks for the members of a group that isn't there, or
-  for the hierarchy of more than 2^32 nodes.
+- A network or a question is refused only for the reasons in the table of calls, and always for those.
+  The edge or node that a refusal names really has that fault. Plans are covered below.
+- Every question but a plan ends without a panic, unless it asks for the members of a group that isn't
+  there, or for the hierarchy of more than 2^32 nodes.
+
+**Plans are checked on every call.** The search for a cheapest flow isn't proved. Each flow that it
+finds goes through a check, and the call panics if that fails. Given that check, these are proved of
+every plan and refusal that's returned:
+- A plan buys within the offers' limits, and nothing from a node to itself. Its price and its edges are
+  those of what it buys. Those edges get a tree, which has exactly the strength that the plan states.
+- No purchase within the offers reaches that strength for less, or for as much with fewer units.
+- A target's plan meets the target, and no purchase that meets it is cheaper, or as cheap with fewer
+  units. A target that's already met buys nothing.
+- A budget's plan is within the budget, and no purchase within the budget gives more strength.
+- No purchase reaches a target that was called out of reach. Buying everything gives the strength that
+  the refusal states, and its sides are those of a weakest cut then.
+- A plan is refused only for the reasons in its table, and never given when one of them holds. The
+  offer or node that a refusal names really has that fault. Checking the pair and the offers never
+  panics.
+- The same question always gets the same plan, even where several tie.
 
 **Where the proofs stop.** They assume that memory doesn't run out, and say that a call ends but not
 how soon. They rely on the claims of Stet's std and graph libraries, which are proved separately.
 
 **Checked at run time too.** Each path that the search finds is checked against the capacities, each
 link that moves against the cut that moves it, and each finished link against the capacity of its own
-cut. It's proved that these checks always pass.
+cut. Unlike a plan's check, these are proved always to pass.
 
-**Only tested:** the wording of refusals, which of several faults is named, and the demo. So is speed:
-test/growth.sh checks that the work for sites around 1 to 30 hubs keeps in step with their number, and
-other shapes are only measured, by bench/main.stet.
+**Only tested:** that the search for a plan ends without a panic and passes its check, that a budget
+gets the same one of several tied plans as its strength does, the wording of refusals, which of several
+faults is named, and the demo. So is speed: test/growth.sh checks that the work for sites around 1 to
+30 hubs keeps in step with their number, and test/large_plans.stet that plans for 20,000 sites take
+seconds. Other shapes are only measured.
 
 The tests also try the rules above without the claims' definitions. They compare small networks with a
 model that tries every split, and those of up to 500 nodes with plain flows, in six shapes and with
-capacities up to the limit of an Int. test/large.stet builds networks of 20,000 nodes.
+capacities up to the limit of an Int. Small plans are compared with a model that tries every purchase.
+test/large.stet builds networks of 20,000 nodes.
 slow/importer.sh, which CI doesn't run, adds the package to a new project and proves it there.
