@@ -1,7 +1,12 @@
 # Notes
 
 ## Open questions about the spec
-None.
+- **Should a dark edge (capacity 0) count as a route?** The ticket "Keep dark edges off a cut's list"
+  asks for none to be listed, but rule 2 below, from SPEC.md, says that removing a cut's edges really
+  separates the pair. They clash where dark edges would still join it: with just the edge (0, 1, 0), an
+  empty list leaves 0 and 1 connected. The ticket doesn't name that rule, so it's kept, and a cut lists
+  the dark edges that it needs, and no others. If a dark edge is no route at all, rule 2 has to say so,
+  and then none need be listed.
 
 ## Rules that must always hold
 1. A strength is never overstated: no cheaper failure of edges separates the two nodes.
@@ -18,17 +23,22 @@ None.
 8. No purchase reaches a target that was called out of reach, or gets more strength from a budget
    than its plan.
 9. A plan's list of edges always gets a tree, and asking for a plan changes no other answer.
+10. A cut lists every edge with some capacity that's between its sides.
 
 ## Other rules
 - All nodes share a group at a threshold of 0 or less, even if nothing connects them.
 - No number stands for an edge that can't fail. So `Int.max_value()` beside any other capacity at the
   same node is refused, even if every strength would fit.
 - The shapes that README.md lists as slow to build may stay slow.
-- Parallel edges count separately, and a cut lists each. An edge from a node to itself is allowed,
+- Parallel edges count separately, in a cut's list too. An edge from a node to itself is allowed,
   is never in a cut, and doesn't count toward the limit on a node's capacities.
 - A network with several faults is refused for the first that's met, taking its edges in order. So a
   node can have too much capacity even if a negative one comes later.
-- An edge of capacity 0 still connects its ends, so a cut lists it if it's between the two sides.
+- A dark edge still connects its ends. A pair's cut lists one only if putting it back, with the rest of
+  the list removed, would reconnect the pair. If several choices of dark edges would do, any may be
+  listed, and not always the shortest.
+- The weakest cut overall names no pair, so rule 2 asks that removing its edges leaves the network in
+  pieces. It lists a dark edge only if putting that back would make the network whole again.
 - A network in pieces still gets one tree, whose pieces are joined by links of strength 0.
 - If several cuts tie, any one may be returned, but always the same one for the same list of edges.
 - A cut lists its edges in ascending order. Groups are numbered in the order of their lowest nodes,
