@@ -50,6 +50,19 @@ pub spec fn are_across(edges: [Edge], side: [Bool], positions: [Size]) -> Bool {
     and every at, edge in edges { positions.has(at) == separates(side, edge.a, edge.b) }
 }
 
+// Once the edges at these positions are removed, none is left between the two sides.
+pub spec fn is_cut_off(edges: [Edge], removed: [Size], side: [Bool]) -> Bool {
+  every at, edge in edges { removed.has(at) or not separates(side, edge.a, edge.b) }
+}
+
+// A route still leads from a to b without those edges, so any split between the two has an edge
+// left across it.
+pub spec fn are_connected(edges: [Edge], removed: [Size], a: Int, b: Int) -> Bool {
+  every side: List<Bool> {
+    if is_cut_off(edges, removed, side) { not separates(side, a, b) }
+  }
+}
+
 pub spec fn capacity_of(edges: [Edge], positions: [Size]) -> Int {
   positions.sum(at => if at < edges.size { edges[at].capacity } else { 0 })
 }
