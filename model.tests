@@ -104,6 +104,11 @@ pub fn Sample.pairs(self) -> List<(Int, Int)> {
   pairs
 }
 
+// The positions of the edges that have one end on each side.
+pub fn Sample.edges_across(self, side: [Bool]) -> List<Size> {
+  List.filled_by(@edges.size, at => Size(at)).filter(at => side[@edges[at].a] != side[@edges[at].b])
+}
+
 // Flags the nodes that can still be reached from one, once some edges have been removed.
 pub fn Sample.reached_without(self, removed: [Size], start: Int) -> List<Bool> {
   var is_reached = List.filled_by(@node_count, node => node == start)

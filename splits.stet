@@ -50,6 +50,17 @@ pub spec fn are_across(edges: [Edge], side: [Bool], positions: [Size]) -> Bool {
     and every at, edge in edges { positions.has(at) == separates(side, edge.a, edge.b) }
 }
 
+// The same, except that dark edges, which have no capacity, may be left out.
+pub spec fn are_listed(edges: [Edge], side: [Bool], positions: [Size]) -> Bool {
+  (every at in positions {
+    at < edges.size and separates(side, edges[at].a, edges[at].b)
+  })
+    and ascends(positions)
+    and every at, edge in edges {
+      if edge.capacity > 0 and separates(side, edge.a, edge.b) { positions.has(at) }
+    }
+}
+
 // Once the edges at these positions are removed, none is left between the two sides.
 pub spec fn is_cut_off(edges: [Edge], removed: [Size], side: [Bool]) -> Bool {
   every at, edge in edges { removed.has(at) or not separates(side, edge.a, edge.b) }
@@ -60,6 +71,17 @@ pub spec fn is_cut_off(edges: [Edge], removed: [Size], side: [Bool]) -> Bool {
 pub spec fn are_connected(edges: [Edge], removed: [Size], a: Int, b: Int) -> Bool {
   every side: List<Bool> {
     if is_cut_off(edges, removed, side) { not separates(side, a, b) }
+  }
+}
+
+// Each dark edge that's removed has one end connected to a and the other to b, so putting it back
+// would connect the two.
+pub spec fn are_needed(edges: [Edge], removed: [Size], a: Int, b: Int) -> Bool {
+  every at, edge in edges {
+    if edge.capacity == 0 and removed.has(at) {
+      (are_connected(edges, removed, a, edge.a) and are_connected(edges, removed, b, edge.b))
+        or (are_connected(edges, removed, a, edge.b) and are_connected(edges, removed, b, edge.a))
+    }
   }
 }
 

@@ -6,6 +6,7 @@ pub module
 
 part proofs/weakcut
 
+import ./dark
 import ./groups
 import ./gusfield
 import ./hierarchy { are_distinct, has_member }
@@ -15,7 +16,8 @@ import ./network { Network }
 import ./offers { Market }
 import ./plans
 import ./splits {
-  are_across, capacity_across, capacity_of, holds, is_strength, separates, side_where,
+  are_connected, are_listed, are_needed, capacity_across, capacity_of, holds, is_strength,
+  separates, side_where,
 }
 import ./tree { Tree, is_cut_of, is_tree, is_whole, root_of }
 import ./uncrossing { has_cut }
@@ -50,7 +52,8 @@ PairError is Shown {
 pub data Cut {
   // The total capacity of the edges.
   strength: Int,
-  // The edges between the two sides, as positions in the list that the tree was built from.
+  // The edges between the two sides, as ascending positions in the list that the tree was built
+  // from. A dark edge, of capacity 0, is left out unless the cut needs it to separate the nodes.
   edges: List<Size>,
   // For each node, which side it's on.
   side: List<Bool>,
@@ -199,8 +202,8 @@ pub fn CutTree.strength(self, a: Int, b: Int) -> Int fails PairError {
   @strengths[@weakest_link(a, b)]
 }
 
-// A weakest cut between a and b, whose `side` is true for a. It takes time in proportion to the
-// size of the network.
+// A weakest cut between a and b, whose `side` is true for a. It lists a dark edge only if putting
+// that back would reconnect them. It takes time in proportion to the size of the network.
 pub fn CutTree.cut(self, a: Int, b: Int) -> Cut fails PairError {
   claim never panics
   claim terminates
@@ -208,10 +211,19 @@ pub fn CutTree.cut(self, a: Int, b: Int) -> Cut fails PairError {
   claim if fails PairError(reason) { reason.is_true_of(@node_count(), a, b) }
   claim if succeeds { @is_cut(result) and result.side[a] and not result.side[b] }
   claim if succeeds { is_strength(@network.edges, a, b, result.strength) }
+  claim if succeeds {
+    not are_connected(@network.edges, result.edges, a, b)
+      and are_needed(@network.edges, result.edges, a, b)
+  }
 
-  var cut = @cut_above(@weakest_link(a, b))
-  if not cut.side[a] { cut.side = cut.side.map(is_inside => not is_inside) }
-  cut
+  link = @weakest_link(a, b)
+  var side = @tree.subtree(link)
+
+  // Starting from the same end gives a split the same list, whichever way round it's asked for.
+  (below, above) = if side[a] { (a, b) } else { (b, a) }
+  edges = dark.edges_between(@network, side, below, above)
+  if not side[a] { side = side.map(is_inside => not is_inside) }
+  Cut { strength: @strengths[link], edges, side }
 }
 
 // The weakest cut between any two nodes, or none if the network doesn't have two.
@@ -399,10 +411,11 @@ pub spec fn CutTree.is_least_on_path(self, a: Int, b: Int, value: Int) -> Bool {
     }
 }
 
-// A cut has just the edges between its sides, and their capacities add up to its strength.
+// A cut has only edges between its sides, and all of those that aren't dark. Their capacities add
+// up to its strength.
 pub spec fn CutTree.is_cut(self, cut: Cut) -> Bool {
   cut.side.size == @tree.parents.size
-    and are_across(@network.edges, cut.side, cut.edges)
+    and are_listed(@network.edges, cut.side, cut.edges)
     and capacity_of(@network.edges, cut.edges) == cut.strength
 }
 

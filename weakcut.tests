@@ -110,7 +110,7 @@ test "a cut names its edges, and has the first node's side flagged" {
   expect triangles().cut(2, 7) fails PairError.unknown_node(7)
 }
 
-test "a cut has parallel edges and those with no capacity, but no edge from a node to itself" {
+test "a cut has parallel edges, even a dark one, but no edge from a node to itself" {
   built = CutTree.new(2, edges_of([(0, 1, 4), (0, 0, 9), (1, 0, 0), (1, 0, 4)]))
   expect built.cut(0, 1) == Cut { strength: 8, edges: [0, 2, 3], side: [true, false] }
 }

@@ -1,0 +1,29 @@
+// Keeps dark edges, which have no capacity, off a cut's list. One is still a route between its
+// ends, so it has to stay if the cut wouldn't separate anything without it.
+
+import ./network { Network }
+import ./pieces { piece_of }
+import ./splits { are_connected, are_listed, are_needed, capacity_across, capacity_of }
+
+// The edges across a split, with just the dark ones that it takes to separate a from b.
+pub fn edges_between(network: Network, side: [Bool], a: Size, b: Size) -> List<Size> {
+  require side.size == network.node_count(), a < side.size, b < side.size, side[a] != side[b]
+  claim are_listed(network.edges, side, result)
+  claim capacity_of(network.edges, result) == capacity_across(network.edges, side)
+  claim not are_connected(network.edges, result, a, b) and are_needed(network.edges, result, a, b)
+
+  // The second search can cross the dark edges that the first let go. What's left after both leads
+  // straight from a's piece to b's.
+  around_a = trimmed_around(network, network.edges_across(side), a)
+  trimmed_around(network, around_a, b)
+}
+
+// Drops the dark edges that don't lead out of the piece that removing the list leaves a node in.
+fn trimmed_around(network: Network, listed: [Size], node: Size) -> List<Size> {
+  if listed.all(at => network.edges[at].capacity > 0) { return copy listed }
+  piece = piece_of(network, listed, node)
+  listed.filter(at => {
+    edge = network.edges[at]
+    edge.capacity > 0 or piece[edge.a] != piece[edge.b]
+  })
+}

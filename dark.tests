@@ -1,0 +1,81 @@
+import random
+import ./model { Sample, edges_of, sample }
+import ./weakcut { Cut, CutTree, Edge, Offer }
+
+test "a planned site's edge isn't in the cut between two other sites" {
+  built = CutTree.new(3, edges_of([(0, 1, 5), (1, 2, 0)]))
+  expect built.cut(0, 1) == Cut { strength: 5, edges: [0], side: [true, false, true] }
+  expect built.cut(1, 0) == Cut { strength: 5, edges: [0], side: [false, true, false] }
+}
+
+test "the other edges keep their positions" {
+  cut = CutTree.new(4, edges_of([(0, 2, 0), (0, 1, 5), (1, 3, 0)])).cut(0, 1)
+  expect cut.strength == 5 and cut.edges == [1]
+}
+
+test "a cut keeps each of its edges that has some capacity, even 1" {
+  triangle = edges_of([(0, 1, 10), (1, 2, 10), (2, 0, 10)])
+  built = CutTree.new(6, triangle + edges_of([(1, 3, 1), (2, 3, 2), (3, 4, 0), (0, 5, 0)]))
+  expect built.cut(0, 3).strength == 3 and built.cut(0, 3).edges == [3, 4]
+  expect built.cut(1, 2).strength == 21 and built.cut(1, 2).edges == [0, 1, 3]
+}
+
+test "a planned district's edges are left out, though it has several" {
+  edges = edges_of([(0, 1, 4), (1, 2, 0), (2, 3, 9), (3, 1, 0), (0, 4, 0), (0, 1, 1)])
+  cut = CutTree.new(5, edges).cut(0, 1)
+  expect cut.strength == 5 and cut.edges == [0, 5]
+}
+
+test "a list may come out empty" {
+  cut = CutTree.new(4, edges_of([(0, 2, 0), (1, 3, 0)])).cut(0, 1)
+  expect cut.strength == 0 and cut.edges == []
+}
+
+test "a dark edge can be widened, and is then listed like any other" {
+  built = CutTree.new(4, edges_of([(0, 2, 0), (0, 1, 5), (1, 3, 0)]))
+  plan = built.plan_for_target(0, 3, [Offer { work: :widen(2), price: 2, limit: 10 }], 4)
+  expect plan.bought == [4] and plan.price == 8
+  expect plan.edges == edges_of([(0, 2, 0), (0, 1, 5), (1, 3, 4)])
+  cut = CutTree.new(4, plan.edges).cut(0, 3)
+  expect cut.strength == 4 and cut.edges == [2]
+}
+
+test "a dark edge is listed if the pair would still be connected without it" {
+  expect CutTree.new(2, edges_of([(0, 1, 0)])).cut(0, 1).edges == [0]
+
+  // Site 2 is a way round edge 0, and site 3 is a dead end.
+  built = CutTree.new(4, edges_of([(0, 1, 5), (0, 2, 0), (2, 1, 0), (1, 3, 0)]))
+  expect built.cut(0, 1).edges == [0, 2] and built.cut(1, 0).edges == [0, 2]
+}
+
+// A small network in which a quarter, a half or three quarters of the edges have been made dark.
+fn darkened(seed: Int) -> Sample {
+  var rng = random.new(seed + 1000), given = sample(seed, 9)
+  for edit edge in given.edges {
+    if rng.below(4) <= seed % 3 { edge.capacity = 0 }
+  }
+
+  given
+}
+
+// Checks a cut's list against its sides, and returns the dark edges that it has.
+fn dark_edges_of(given: Sample, cut: Cut) -> List<Size> {
+  across = given.edges_across(cut.side)
+  expect cut.edges == across.filter(at => given.edges[at].capacity > 0 or cut.edges.has(at))
+  cut.edges.filter(at => given.edges[at].capacity == 0)
+}
+
+test "a cut separates its pair, and wouldn't without any one of its dark edges" {
+  given = darkened(each(0..300))
+  built = CutTree.new(given.node_count, given.edges)
+  for (a, b) in given.pairs() {
+    cut = built.cut(a, b)
+    expect not given.reached_without(cut.edges, a)[b]
+    for dark in dark_edges_of(given, cut) {
+      expect given.reached_without(cut.edges.filter(at => at != dark), a)[b]
+    }
+
+    back = built.cut(b, a)
+    if back.side == cut.side.map(is_inside => not is_inside) { expect back.edges == cut.edges }
+  }
+}
