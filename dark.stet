@@ -3,7 +3,7 @@
 
 import ./network { Network }
 import ./pieces { piece_of }
-import ./splits { are_connected, are_listed, are_needed, capacity_across, capacity_of }
+import ./splits { are_connected, are_listed, are_needed, capacity_across, capacity_of, just_splits }
 
 // The edges across a split, with just the dark ones that it takes to separate a from b.
 pub fn edges_between(network: Network, side: [Bool], a: Size, b: Size) -> List<Size> {
@@ -16,6 +16,23 @@ pub fn edges_between(network: Network, side: [Bool], a: Size, b: Size) -> List<S
   // straight from a's piece to b's.
   around_a = trimmed_around(network, network.edges_across(side), a)
   trimmed_around(network, around_a, b)
+}
+
+// The edges across a split, with just the dark ones that it takes to leave the network in pieces.
+pub fn edges_splitting(network: Network, side: [Bool]) -> List<Size> {
+  require side.size == network.node_count(), side.has(true), side.has(false)
+  claim are_listed(network.edges, side, result)
+  claim capacity_of(network.edges, result) == capacity_across(network.edges, side)
+  claim just_splits(network.edges, result, side)
+
+  across = network.edges_across(side)
+  lit = across.filter(at => network.edges[at].capacity > 0)
+  if lit.size == across.size or piece_of(network, lit, 0).has(false) { return lit }
+
+  // Only dark edges are holding the network together, so any pair across the split will do.
+  a = side.find(true) else panic("a node is inside")
+  b = side.find(false) else panic("a node is outside")
+  edges_between(network, side, a, b)
 }
 
 // Drops the dark edges that don't lead out of the piece that removing the list leaves a node in.

@@ -79,3 +79,22 @@ test "a cut separates its pair, and wouldn't without any one of its dark edges" 
     if back.side == cut.side.map(is_inside => not is_inside) { expect back.edges == cut.edges }
   }
 }
+
+test "the weakest cut overall lists no dark edge if the network is already in pieces" {
+  cut = try CutTree.new(4, edges_of([(0, 1, 0), (2, 3, 0)])).weakest_cut()
+  expect cut == Cut { strength: 0, edges: [], side: [false, true, false, false] }
+}
+
+test "the weakest cut overall lists a dark edge if nothing would come apart without it" {
+  cut = try CutTree.new(3, edges_of([(0, 1, 5), (1, 2, 0)])).weakest_cut()
+  expect cut == Cut { strength: 0, edges: [1], side: [false, false, true] }
+}
+
+test "the weakest cut overall leaves pieces, and wouldn't without any one of its dark edges" {
+  given = darkened(each(0..600))
+  cut = try CutTree.new(given.node_count, given.edges).weakest_cut()
+  expect given.reached_without(cut.edges, 0).has(false)
+  for dark in dark_edges_of(given, cut) {
+    expect not given.reached_without(cut.edges.filter(at => at != dark), 0).has(false)
+  }
+}

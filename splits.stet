@@ -85,6 +85,23 @@ pub spec fn are_needed(edges: [Edge], removed: [Size], a: Int, b: Int) -> Bool {
   }
 }
 
+// Removing these edges separates a node on one side from a node on the other. If any of them is
+// dark, it leaves just two pieces, and putting that edge back would connect them.
+pub spec fn just_splits(edges: [Edge], removed: [Size], side: [Bool]) -> Bool {
+  any a in 0..side.size {
+    any b in 0..side.size {
+      side[a] != side[b]
+        and not are_connected(edges, removed, a, b)
+        and are_needed(edges, removed, a, b)
+        and if (any at in removed { at < edges.size and edges[at].capacity == 0 }) {
+          every node in 0..side.size {
+            are_connected(edges, removed, a, node) or are_connected(edges, removed, b, node)
+          }
+        }
+    }
+  }
+}
+
 pub spec fn capacity_of(edges: [Edge], positions: [Size]) -> Int {
   positions.sum(at => if at < edges.size { edges[at].capacity } else { 0 })
 }

@@ -17,7 +17,7 @@ import ./offers { Market }
 import ./plans
 import ./splits {
   are_connected, are_listed, are_needed, capacity_across, capacity_of, holds, is_strength,
-  separates, side_where,
+  just_splits, separates, side_where,
 }
 import ./tree { Tree, is_cut_of, is_tree, is_whole, root_of }
 import ./uncrossing { has_cut }
@@ -226,12 +226,14 @@ pub fn CutTree.cut(self, a: Int, b: Int) -> Cut fails PairError {
   Cut { strength: @strengths[link], edges, side }
 }
 
-// The weakest cut between any two nodes, or none if the network doesn't have two.
+// The weakest cut between any two nodes, or none if the network doesn't have two. It lists a dark
+// edge only if putting that back would leave the network in one piece.
 pub fn CutTree.weakest_cut(self) -> Cut? {
   claim never panics
   claim terminates
   claim (result is none) == (@node_count() < 2)
   claim if result is some(cut) { @is_cut(cut) and cut.side.has(true) and cut.side.has(false) }
+  claim if result is some(cut) { just_splits(@network.edges, cut.edges, cut.side) }
   claim if result is some(cut) {
     every a in 0..@node_count() {
       every b in 0..@node_count() { holds(@network.edges, a, b, cut.strength) }
@@ -245,7 +247,8 @@ pub fn CutTree.weakest_cut(self) -> Cut? {
     holds_to_root(self, node, @strengths[link])
   }
 
-  @cut_above(link)
+  side = @tree.subtree(link)
+  Cut { strength: @strengths[link], edges: dark.edges_splitting(@network, side), side }
 }
 
 // Divides the nodes so that two share a group exactly when their strength is at least the
@@ -378,17 +381,6 @@ fn CutTree.linked_nodes(self) -> List<Size> { @tree.order[min(1, @node_count()).
 
 fn CutTree.link_above(self, node: Size) -> Link {
   Link { a: node, b: @tree.parents[node], strength: @strengths[node] }
-}
-
-// The cut that a node's link to its parent stands for.
-fn CutTree.cut_above(self, node: Size) -> Cut {
-  require node < @node_count() and @tree.parents[node] != node
-  claim @is_cut(result)
-    and result.side == @tree.side_below(node)
-    and result.strength == @strengths[node]
-
-  side = @tree.subtree(node)
-  Cut { strength: @strengths[node], edges: @network.edges_across(side), side }
 }
 
 // The claims above are written in terms of these definitions, and those in splits.stet.
