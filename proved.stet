@@ -3,7 +3,7 @@
 import ./hierarchy { has_member }
 import ./links { is_split_at }
 import ./network { is_acceptable }
-import ./splits { holds, is_strength, separates }
+import ./splits { are_connected, holds, is_cut_off, is_strength, separates, side_where }
 import ./upgrades { are_acceptable, is_purchase, reaches, total_price }
 import ./weakcut { CutTree, Edge, Offer }
 
@@ -22,8 +22,8 @@ pub fn survives_cut(
   cut = CutTree.new(node_count, edges).cut(a, b)
   var node: Int = a
   for (at, next) in route {
-    // The route can't get off a's side.
-    invariant 0 <= node < node_count and cut.side[node]
+    // The route can't get out of a's piece.
+    invariant are_connected(edges, cut.edges, a, node)
 
     edge = edges.get(at) else return false
     leads_there = (edge.a, edge.b) == (node, next) or (edge.b, edge.a) == (node, next)
@@ -32,6 +32,27 @@ pub fn survives_cut(
   }
 
   node == b
+}
+
+// Nobody is sent to inspect a planned site's only edge for the sake of two other nodes.
+pub fn lists_planned_site(
+  node_count: Size,
+  edges: [Edge],
+  a: Size,
+  b: Size,
+  site: Size,
+  dark: Size,
+) -> Bool {
+  require a < node_count, b < node_count, site < node_count, a != b, site != a, site != b
+  require dark < edges.size and edges[dark].capacity == 0
+  require every at, edge in edges { (edge.a == site or edge.b == site) == (at == dark) }
+  claim if is_acceptable(node_count, edges) { succeeds and not result }
+
+  cut = CutTree.new(node_count, edges).cut(a, b)
+  spec alone = side_where(node_count, node => node == site)
+  prove if cut.edges.has(dark) { is_cut_off(edges, cut.edges, alone) }
+  prove separates(alone, a, site) and separates(alone, b, site)
+  cut.edges.has(dark)
 }
 
 // A caller who follows `links()` from a to b finds their strength as the smallest value on the way.
