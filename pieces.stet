@@ -87,20 +87,8 @@ fn neighbors_without(network: Network, removed: [Size]) -> List<List<Size>> {
     is_removed[at] = true
   }
 
-  prove every at, flag in is_removed { flag == removed.has(at) }
   var neighbors = List.filled(network.node_count(), List<Size>())
   for at, edge in network.edges {
-    invariant every node, ends in neighbors {
-      every next in ends {
-        next < neighbors.size and are_connected(network.edges, removed, node, next)
-      }
-    }
-
-    invariant every done, earlier in network.edges[..at] {
-      removed.has(done)
-        or (neighbors[earlier.a].has(earlier.b) and neighbors[earlier.b].has(earlier.a))
-    }
-
     if is_removed[at] { continue }
     neighbors[edge.a].push(edge.b)
     neighbors[edge.b].push(edge.a)

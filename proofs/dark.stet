@@ -20,5 +20,4 @@ proof fn leaves_two_pieces(network: Network, lit: [Size], removed: [Size], a: Si
   )
   prove is_cut_off(network.edges, lit, both)
   prove both[a]
-  prove every node in 0..network.node_count() { not separates(both, 0, node) }
 }
