@@ -95,3 +95,15 @@ pub fn sites_on_hubs(
 
   Sample { node_count, edges }
 }
+
+// Nodes 0 and 1 are hubs, and the other nodes are planned sites on dark edges. Of each three, one
+// hangs from each hub, and the third is a way from one hub to the other.
+pub fn planned_sites(node_count: Size) -> Sample {
+  var edges: List<Edge> = [Edge { a: 0, b: 1, capacity: 5 }]
+  for site in 2..node_count {
+    if site % 3 != 1 { edges.push(Edge { a: site, b: 0, capacity: 0 }) }
+    if site % 3 != 0 { edges.push(Edge { a: site, b: 1, capacity: 0 }) }
+  }
+
+  Sample { node_count, edges }
+}

@@ -45,6 +45,18 @@ fn check_pieces() {
   confirm("pieces", tree.weakest_cut()?.strength == 0)
 }
 
+// Two hubs each have a long chain of planned sites, whose far ends may meet.
+fn check_dark_chains() {
+  var edges = List.filled_by(size - 2, node => Edge { a: node, b: node + 2, capacity: 0 })
+  edges.push(Edge { a: 0, b: 1, capacity: 5 })
+  confirm("dark chains", CutTree.new(size, edges).cut(0, 1).edges == [size - 2])
+  confirm("dark chains", CutTree.new(size + 1, edges).weakest_cut()?.edges.size == 0)
+
+  edges.push(Edge { a: size - 2, b: size - 1, capacity: 0 })
+  tree = CutTree.new(size, edges)
+  confirm("dark ring", tree.cut(0, 1).edges.size == 2 and tree.weakest_cut()?.edges.size == 2)
+}
+
 // Multiplying every capacity multiplies every strength, even if that takes a node to its limit.
 fn check_scaled_to_the_limit() {
   var rng = random.new(1), edges = List<Edge>(), degrees = List.filled(size, 0)
@@ -68,5 +80,6 @@ fn main() {
   check_two_hubs()
   check_torus()
   check_pieces()
+  check_dark_chains()
   check_scaled_to_the_limit()
 }
