@@ -45,7 +45,7 @@ fn main() {
 |-|-|
 | `CutTree.new(node_count, edges)` | The tree. It fails if an edge has an unknown node or a negative capacity, or one node's capacities add up to more than an Int holds. |
 | `strength(a, b)` | The least capacity whose failure separates a from b. It fails unless they're two different nodes of the network. |
-| `cut(a, b)` | A weakest cut between them: its `strength`, its `edges`, and a `side` flag for each node, which is true on a's side. It fails as `strength` does. |
+| `cut(a, b)` | A weakest cut between them: its `strength`, its `edges` (see below), and a `side` flag for each node, which is true on a's side. It fails as `strength` does. |
 | `weakest_cut()` | The weakest cut of all, or none if there are fewer than two nodes. |
 | `groups(threshold)` | The groups whose members have at least that strength with each other, as `members` lists and each node's `group_of`. |
 | `hierarchy()` | The `groups` of every threshold at once, each with its strength, parent and subgroups. Its `members(group)` lists a group's nodes. |
@@ -57,6 +57,19 @@ demo/main.stet is a whole program, which finds the weak spots of a backbone with
 an upgrade. Build it with `stet build demo/main.stet -o tmp/demo`, and run `tmp/demo`.
 
 Your project's first `stet prove` proves part of this package again, which takes about a minute.
+
+## Which edges a cut lists
+A cut lists every edge between its two sides that has some capacity, by its position in your list and
+in ascending order. A *dark* edge, one of capacity 0, is left out, so a planned site on one dark edge
+never turns up in a cut between other sites. A list may be empty. A dark edge is still part of the
+network: it keeps its position, an offer can widen it, and a plan's edges have it.
+
+**A dark edge is listed if the cut wouldn't separate without it.** Removing a cut's edges always leaves
+no route between the pair, and a dark edge counts as a route. So the cut between a planned site and
+the site that it hangs from lists their edge, and if dark edges offer a way round a cut, it lists
+enough of them to close that. Each one that's listed would reconnect the pair if it were put back. The
+weakest cut overall lists one only if putting it back would leave the network in one piece. If you
+want just the edges in service, use `cut.edges.filter(at => edges[at].capacity > 0)`.
 
 ## Plans
 An `Offer` either widens the edge at a position, or lays a new edge between two nodes. Any whole number
@@ -83,8 +96,9 @@ fewest units in all. The tree doesn't change, so build a new one from the plan's
 ## Speed
 Building takes one maximum flow for each node. That's quick if most of them stay near their source,
 which depends on the network's shape and capacities. A strength takes time in proportion to the
-pair's path in the tree, and a cut to the size of the network. These times are for 100,000 nodes on
-one core, from bench/main.stet:
+pair's path in the tree, and a cut to the size of the network, however many edges are dark. For
+100,000 nodes and 200,000 edges, a cut takes about 0.5 ms, or up to 50 ms if a dark edge is between
+its sides. These times are for 100,000 nodes on one core, from bench/main.stet:
 
 | Network | Edges | To build | A strength |
 |-|-:|-:|-:|
@@ -127,9 +141,14 @@ definitions.
 - A strength is exactly the least capacity across any split that separates the pair.
 - `links()` is a tree on all the nodes. The smallest value on its path between two nodes is their
   strength, and removing a link leaves the two sides of a weakest cut between its ends.
-- A pair's cut has just the edges across a weakest split, in ascending order, and their capacities add
-  up to the strength. No route between the two is left once those edges are removed.
-- The weakest cut overall has nodes on both sides, and no such split has less capacity.
+- A cut lists only edges across a weakest split, and all of those that aren't dark. They're in ascending
+  order, and their capacities add up to the strength.
+- No route between a pair is left once their cut's edges are removed, even by dark edges. Putting back
+  any dark edge that it lists would reconnect them. A site's only edge, if it's dark, is never in a cut
+  between two other nodes.
+- The weakest cut overall has nodes on both sides, and no such split has less capacity. Removing its
+  edges separates some node on one side from some node on the other, and putting back any dark edge
+  that it lists would leave the network in one piece.
 - The same list of edges always gives the same cuts, even where several tie.
 - Two nodes share a group exactly when their strength meets the threshold, so raising the threshold
   only splits groups. No group is empty or has a node twice, and groups and members are in order.
@@ -165,10 +184,11 @@ link that moves against the cut that moves it, and each finished link against th
 cut. Unlike a plan's check, these are proved always to pass.
 
 **Only tested:** that the search for a plan ends without a panic and passes its check, that a budget
-gets the same one of several tied plans as its strength does, the wording of refusals, which of several
-faults is named, and the demo. So is speed: test/growth.sh checks that the work for sites around 1 to
-30 hubs keeps in step with their number, and test/large_plans.stet that plans for 20,000 sites take
-seconds. Other shapes are only measured.
+gets the same one of several tied plans as its strength does, that a pair's split gets the same list
+either way round, the wording of refusals, which of several faults is named, and the demo. So is speed:
+test/growth.sh checks that the work for sites around 1 to 30 hubs, and for a cut among planned sites,
+keeps in step with their number, and test/large_plans.stet that plans for 20,000 sites take seconds.
+Other shapes are only measured.
 
 The tests also try the rules above without the claims' definitions. They compare small networks with a
 model that tries every split, and those of up to 500 nodes with plain flows, in six shapes and with
