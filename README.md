@@ -134,15 +134,15 @@ either. To multiply a strength by 10 across 20,000 nodes, a target takes 7 s on 
 about 20 s on one ring or along a chain of new edges. A budget takes two or three times as long.
 
 ## What's proved
-A *split* is any way to put the nodes on two sides. splits.stet, links.stet and upgrades.stet have the
-definitions.
+A *split* is any way to put the nodes on two sides, and its capacity is that of the edges between them.
+splits.stet, links.stet and upgrades.stet have the definitions.
 - Every valid network gets its tree. `CutTree.new` ends without a panic, whatever the network's shape,
   and even with capacities at the limit of an Int.
-- A strength is exactly the least capacity across any split that separates the pair.
+- A strength is exactly the least capacity of any split that separates the pair.
 - `links()` is a tree on all the nodes. The smallest value on its path between two nodes is their
   strength, and removing a link leaves the two sides of a weakest cut between its ends.
-- A cut lists only edges across a weakest split, and all of those that aren't dark. They're in ascending
-  order, and their capacities add up to the strength.
+- A cut's `side` flags are a weakest split. It lists only edges between the two sides, and all of those
+  that aren't dark. They're in ascending order, and their capacities add up to the strength.
 - No route between a pair is left once their cut's edges are removed, even by dark edges. Putting back
   any dark edge that it lists would reconnect them. A site's only edge, if it's dark, is never in a cut
   between two other nodes.
@@ -152,20 +152,26 @@ definitions.
 - The same list of edges always gives the same cuts, even where several tie.
 - Two nodes share a group exactly when their strength meets the threshold, so raising the threshold
   only splits groups. No group is empty or has a node twice, and groups and members are in order.
-- The hierarchy has just the groups of two or more nodes that any threshold gives, each once and with
-  its least strength. They're weakest first, and each but the first is inside a weaker parent that
-  lists it. `members` lists a group's nodes in ascending order.
+- The hierarchy has every group of two or more nodes that some threshold gives, once each, and no
+  others. A group's strength is the least between two of its members. They're weakest first, and each
+  but the first is inside a weaker parent that lists it. `members` lists a group's nodes in ascending
+  order.
 - A network or a question is refused only for the reasons in the table of calls, and always for those.
   The edge or node that a refusal names really has that fault. Plans are covered below.
 - Every question but a plan ends without a panic, unless it asks for the members of a group that isn't
   there, or for the hierarchy of more than 2^32 nodes.
+
+**What that leaves open about dark edges.** Removing a cut's edges needn't part its two sides
+completely, since dark edges that it doesn't list may still join them. So `side` doesn't say which nodes
+can still reach each other. And though each dark edge that's listed is needed, another choice of them
+may be shorter.
 
 **Plans are checked on every call.** The search for a cheapest flow isn't proved. Each flow that it
 finds goes through a check, and the call panics if that fails. Given that check, these are proved of
 every plan and refusal that's returned:
 - A plan buys within the offers' limits, and nothing from a node to itself. Its price and its edges are
   those of what it buys. Those edges get a tree, which has exactly the strength that the plan states.
-- No purchase within the offers reaches that strength for less, or for as much with fewer units.
+- No purchase within the offers reaches that strength for less, or for the same price with fewer units.
 - A target's plan meets the target, and no purchase that meets it is cheaper, or as cheap with fewer
   units. A target that's already met buys nothing.
 - A budget's plan is within the budget, and no purchase within the budget gives more strength.
@@ -185,10 +191,12 @@ cut. Unlike a plan's check, these are proved always to pass.
 
 **Only tested:** that the search for a plan ends without a panic and passes its check, that a budget
 gets the same one of several tied plans as its strength does, that a pair's split gets the same list
-either way round, the wording of refusals, which of several faults is named, and the demo. So is speed:
-test/growth.sh checks that the work for sites around 1 to 30 hubs, and for a cut among planned sites,
-keeps in step with their number, and test/large_plans.stet that plans for 20,000 sites take seconds.
-Other shapes are only measured.
+either way round, the wording of refusals, which of several faults is named, and the demo.
+
+**Speed is only tested, and on a few shapes.** test/growth.sh checks that the work keeps in step with
+the number of sites, both to build a network whose sites have edges only to its 1 to 30 hubs, and for a
+cut among planned sites. test/large_plans.stet checks that plans take seconds on three networks of
+20,000 sites. Similar networks can take minutes, and REVIEWS.md has some.
 
 The tests also try the rules above without the claims' definitions. They compare small networks with a
 model that tries every split, and those of up to 500 nodes with plain flows, in six shapes and with
