@@ -1,13 +1,5 @@
 # Notes
 
-## Open questions about the spec
-- **Should a dark edge (capacity 0) count as a route?** The ticket "Keep dark edges off a cut's list"
-  asks for none to be listed, but rule 2 below, from SPEC.md, says that removing a cut's edges really
-  separates the pair. They clash where dark edges would still join it: with just the edge (0, 1, 0), an
-  empty list leaves 0 and 1 connected. The ticket doesn't name that rule, so it's kept, and a cut lists
-  the dark edges that it needs, and no others. If a dark edge is no route at all, rule 2 has to say so,
-  and then none need be listed.
-
 ## Rules that must always hold
 1. A strength is never overstated: no cheaper failure of edges separates the two nodes.
 2. Removing the edges of a cut really separates the pair, and their capacities add up to the
@@ -29,12 +21,12 @@
 - All nodes share a group at a threshold of 0 or less, even if nothing connects them.
 - No number stands for an edge that can't fail. So `Int.max_value()` beside any other capacity at the
   same node is refused, even if every strength would fit.
-- The shapes that README.md lists as slow to build may stay slow.
+- A call has no limit on its time. The builds and plans that README.md lists as slow may stay slow.
 - Parallel edges count separately, in a cut's list too. An edge from a node to itself is allowed,
   is never in a cut, and doesn't count toward the limit on a node's capacities.
 - A network with several faults is refused for the first that's met, taking its edges in order. So a
   node can have too much capacity even if a negative one comes later.
-- A dark edge still connects its ends. A pair's cut lists one only if putting it back, with the rest of
+- A dark edge counts as a route. A pair's cut lists one only if putting it back, with the rest of
   the list removed, would reconnect the pair. If several choices of dark edges would do, any may be
   listed, and not always the shortest.
 - The weakest cut overall names no pair, so rule 2 asks that removing its edges leaves the network in
@@ -46,8 +38,9 @@
 - `groups` includes groups of one node. The hierarchy has only groups of two or more, each once and
   weakest first, and lists the others as `lone_nodes`.
 - Asking the hierarchy for the members of a group that it doesn't have is a caller's bug, and panics.
-- A plan for 20,000 sites in a meshed core, metro rings and spurs, with an offer on every edge, takes
-  seconds at most, even with capacities in bits per second.
+- A plan for 20,000 sites and up to 50,000 edges, with an offer on every edge, takes seconds at most,
+  even with capacities in bits per second. The sites may be in a meshed core, metro rings and spurs, or
+  hang directly from hubs.
 - Among equally cheap plans, one with the fewest units in all is taken. If they still tie, any may be
   returned, but always the same one for the same input. A budget gets the very plan that its strength
   would get as a target.
