@@ -136,6 +136,23 @@ test "tied cuts come out the same for the same edges, whatever was asked before"
   for at, (a, b) in reverse given.pairs() { expect second.cut(a, b) == cuts[at] }
 }
 
+fn Cut.reversed(self) -> Cut { Cut { ..self, side: @side.map(is_inside => not is_inside) } }
+
+test "the ends of a chain get one of its two tied cuts, either way round" {
+  built = CutTree.new(3, edges_of([(0, 1, 10), (1, 2, 10)]))
+  cut = built.cut(0, 2)
+  expect cut == Cut { strength: 10, edges: [0], side: [true, false, false] }
+    or cut == Cut { strength: 10, edges: [1], side: [true, true, false] }
+  expect built.cut(2, 0) == cut.reversed()
+}
+
+test "two nodes across a ring get one of its four tied cuts, either way round" {
+  built = CutTree.new(4, edges_of([(0, 1, 10), (1, 2, 10), (2, 3, 10), (3, 0, 10)]))
+  cut = built.cut(1, 3)
+  expect cut.strength == 20 and cut.edges is [0, 1] | [0, 2] | [1, 3] | [2, 3]
+  expect built.cut(3, 1) == cut.reversed()
+}
+
 test "the weakest cut overall is as weak as the weakest pair's, and splits the network" {
   given = sample(each(0..100), 6)
   cut = try tree_of(given).weakest_cut()
