@@ -16,6 +16,7 @@
    than its plan.
 9. A plan's list of edges always gets a tree, and asking for a plan changes no other answer.
 10. A cut lists every edge with some capacity that's between its sides.
+11. A pair's cut is the same whichever of its nodes is named first, with every side flag reversed.
 
 ## Other rules
 - All nodes share a group at a threshold of 0 or less, even if nothing connects them.
@@ -42,8 +43,8 @@
   even with capacities in bits per second. The sites may be in a meshed core, metro rings and spurs, or
   hang directly from hubs.
 - Among equally cheap plans, one with the fewest units in all is taken. If they still tie, any may be
-  returned, but always the same one for the same input. A budget gets the very plan that its strength
-  would get as a target.
+  returned, but always the same one for the same input, which includes the order of the pair. A budget
+  gets the very plan that its strength would get as a target.
 - An offer to widen an edge from a node to itself is treated like one to lay such an edge. It's
   checked for faults, is never bought, and doesn't count toward the limit on a node's capacities.
 - Bad offers are refused even if nothing needs buying. A request with several faults is refused for

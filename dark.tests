@@ -76,7 +76,7 @@ test "a cut separates its pair, and wouldn't without any one of its dark edges" 
     }
 
     back = built.cut(b, a)
-    if back.side == cut.side.map(is_inside => not is_inside) { expect back.edges == cut.edges }
+    expect back == Cut { ..cut, side: cut.side.map(is_inside => not is_inside) }
   }
 }
 

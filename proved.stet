@@ -94,6 +94,17 @@ pub fn cuts_repeat(node_count: Size, edges: [Edge], a: Size, b: Size) -> Bool us
   first.cut(a, b) == second.cut(a, b) and first.weakest_cut() == second.weakest_cut()
 }
 
+// Two people who name a pair in different orders send their crews to the same links.
+pub fn cuts_agree_either_way(cuts: CutTree, a: Int, b: Int) -> Bool {
+  claim if cuts.is_pair(a, b) { succeeds and result }
+
+  there = cuts.cut(a, b)
+  back = cuts.cut(b, a)
+  back.strength == there.strength
+    and back.edges == there.edges
+    and back.side == there.side.map(is_inside => not is_inside)
+}
+
 // The two answers that a user would compare always agree.
 pub fn groups_follow_strengths(cuts: CutTree, a: Int, b: Int, threshold: Int) -> Bool {
   claim if cuts.is_pair(a, b) { succeeds and result }

@@ -153,6 +153,12 @@ test "two nodes across a ring get one of its four tied cuts, either way round" {
   expect built.cut(3, 1) == cut.reversed()
 }
 
+test "every pair gets the same cut either way round, however many tie" {
+  given = shaped(each(0..3), 16, each(Shape.all), each(Capacities.equal, :few_values))
+  built = tree_of(given)
+  for (a, b) in given.pairs() { expect built.cut(b, a) == built.cut(a, b).reversed() }
+}
+
 test "the weakest cut overall is as weak as the weakest pair's, and splits the network" {
   given = sample(each(0..100), 6)
   cut = try tree_of(given).weakest_cut()
