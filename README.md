@@ -45,7 +45,7 @@ fn main() {
 |-|-|
 | `CutTree.new(node_count, edges)` | The tree. It fails if an edge has an unknown node or a negative capacity, or one node's capacities add up to more than an Int holds. |
 | `strength(a, b)` | The least capacity whose failure separates a from b. It fails unless they're two different nodes of the network. |
-| `cut(a, b)` | A weakest cut between them: its `strength`, its `edges` (see below), and a `side` flag for each node, which is true on a's side. It fails as `strength` does. |
+| `cut(a, b)` | A weakest cut between them: its `strength`, its `edges` (see below), and a `side` flag for each node, which is true on a's side. `cut(b, a)` is the same cut, with the flags reversed. It fails as `strength` does. |
 | `weakest_cut()` | The weakest cut of all, or none if there are fewer than two nodes. |
 | `groups(threshold)` | The groups whose members have at least that strength with each other, as `members` lists and each node's `group_of`. |
 | `hierarchy()` | The `groups` of every threshold at once, each with its strength, parent and subgroups. Its `members(group)` lists a group's nodes. |
@@ -75,7 +75,8 @@ want just the edges in service, use `cut.edges.filter(at => edges[at].capacity >
 An `Offer` either widens the edge at a position, or lays a new edge between two nodes. Any whole number
 of units up to its `limit` can be bought, each at its `price`. Offers are independent, even for the
 same edge. One from a node to itself is never bought. Among equally cheap plans, you get one with the
-fewest units in all. The tree doesn't change, so build a new one from the plan's edges.
+fewest units in all. If plans still tie, which one you get can depend on the order of the pair. The
+tree doesn't change, so build a new one from the plan's edges.
 
 | A `Plan`'s field | What it holds |
 |-|-|
@@ -149,7 +150,8 @@ splits.stet, links.stet and upgrades.stet have the definitions.
 - The weakest cut overall has nodes on both sides, and no such split has less capacity. Removing its
   edges separates some node on one side from some node on the other, and putting back any dark edge
   that it lists would leave the network in one piece.
-- The same list of edges always gives the same cuts, even where several tie.
+- The same list of edges always gives the same cuts, even where several tie. A pair gets the same
+  strength and the same list whichever of its nodes is named first, with every side flag reversed.
 - Two nodes share a group exactly when their strength meets the threshold, so raising the threshold
   only splits groups. No group is empty or has a node twice, and groups and members are in order.
 - The hierarchy has every group of two or more nodes that some threshold gives, once each, and no
@@ -190,8 +192,8 @@ link that moves against the cut that moves it, and each finished link against th
 cut. Unlike a plan's check, these are proved always to pass.
 
 **Only tested:** that the search for a plan ends without a panic and passes its check, that a budget
-gets the same one of several tied plans as its strength does, that a pair's split gets the same list
-either way round, the wording of refusals, which of several faults is named, and the demo.
+gets the same one of several tied plans as its strength does, the wording of refusals, which of
+several faults is named, and the demo.
 
 **Speed is only tested, and on a few shapes.** test/growth.sh checks that the work keeps in step with
 the number of sites, both to build a network whose sites have edges only to its 1 to 30 hubs, and for a

@@ -202,8 +202,9 @@ pub fn CutTree.strength(self, a: Int, b: Int) -> Int fails PairError {
   @strengths[@weakest_link(a, b)]
 }
 
-// A weakest cut between a and b, whose `side` is true for a. It lists a dark edge only if putting
-// that back would reconnect them. It takes time in proportion to the size of the network.
+// A weakest cut between a and b, whose `side` is true for a. It's the same cut as between b and a,
+// and lists a dark edge only if putting that back would reconnect them. It takes time in proportion
+// to the size of the network.
 pub fn CutTree.cut(self, a: Int, b: Int) -> Cut fails PairError {
   claim never panics
   claim terminates
@@ -373,7 +374,10 @@ fn CutTree.weakest_link(self, a: Int, b: Int) -> Size fails PairError {
   if not 0 <= a < @node_count() { fail :unknown_node(a) }
   if not 0 <= b < @node_count() { fail :unknown_node(b) }
   if a == b { fail :same_node(a) }
-  @tree.path(a, b).min_by(node => @strengths[node]) else panic("two nodes have a link between them")
+
+  // The first of several tied links is taken, so the path always starts from the lower node.
+  path = @tree.path(min(a, b), max(a, b))
+  path.min_by(node => @strengths[node]) else panic("two nodes have a link between them")
 }
 
 // Every node but the root.
