@@ -1,0 +1,34 @@
+// Builds the trees of everyday networks of 100,000 nodes, which has to take seconds.
+import ../bench/everyday { two_routers }
+import ../weakcut { CutTree, Edge }
+
+data Failed { network: Text, reason: Text }
+
+// Each of the answers is a pair and its strength.
+fn check(
+  network: Str,
+  node_count: Size,
+  edges: [Edge],
+  limit: Duration,
+  answers: [(Int, Int, Int)],
+) {
+  start = Clock.monotonic()
+  tree = CutTree.new(node_count, edges)
+  taken = Clock.monotonic() - start
+  Console.print("{network}: {taken.ms()} ms")
+  if taken > limit { fail Failed { network, reason: "it took {taken}" } }
+  for (a, b, strength) in answers {
+    if tree.strength(a, b) != strength {
+      fail Failed { network, reason: "{a} and {b} got {tree.strength(a, b)}" }
+    }
+  }
+}
+
+fn check_two_routers() {
+  varied = two_routers(100_000, 1000, (site, hub) => 1 + site % [97, 89][hub])
+  check("two routers", 100_000, varied, 10s, [(0, 1, 1_568_968), (0, 99_999, 141)])
+  equal = two_routers(100_000, 100, (_, _) => 10) + [Edge { a: 0, b: 1, capacity: 400 }]
+  check("two routers, equal lines", 100_000, equal, 10s, [(0, 1, 500_390), (0, 99_999, 20)])
+}
+
+fn main() { check_two_routers() }
