@@ -96,6 +96,20 @@ pub fn sites_on_hubs(
   Sample { node_count, edges }
 }
 
+// The first nodes are hubs, and the others are the routers of sites. A site's routers are in a
+// line, with edges of up to `inner`, and each has a thin edge to some hub.
+pub fn routers_on_hubs(node_count: Size, hub_count: Size, routers: Size, inner: Int) -> Sample {
+  var rng = random.new(1), edges = List<Edge>()
+  for node in hub_count..node_count {
+    edges.push(Edge { a: node, b: rng.below(hub_count), capacity: rng.between(1, 100) })
+    if (node - hub_count) % routers > 0 {
+      edges.push(Edge { a: node, b: node - 1, capacity: rng.between(inner / 2, inner) })
+    }
+  }
+
+  Sample { node_count, edges }
+}
+
 // Nodes 0 and 1 are hubs, and the other nodes are planned sites on dark edges. Of each three, one
 // hangs from each hub, and the third is a way from one hub to the other.
 pub fn planned_sites(node_count: Size) -> Sample {

@@ -27,6 +27,15 @@ for hubs in 1 2 3 5 12 30; do
   done
 done
 
+# The edges inside a site may be like its others, much wider, or wider than all of a hub's together.
+for hubs in 2 5; do
+  for routers in 2 3 8; do
+    for inner in 100 1000 1000000000; do
+      check "routers_on_hubs(node_count, $hubs, $routers, $inner)"
+    done
+  done
+done
+
 check "planned_sites(node_count)" ".cut(0, 1)"
 check "planned_sites(node_count)" ".weakest_cut()"
 
