@@ -187,9 +187,8 @@ every plan and refusal that's returned:
 **Where the proofs stop.** They assume that memory doesn't run out, and say that a call ends but not
 how soon. They rely on the claims of Stet's std and graph libraries, which are proved separately.
 
-**Checked at run time too.** Each path that the search finds is checked against the capacities, each
-link that moves against the cut that moves it, and each finished link against the capacity of its own
-cut. Unlike a plan's check, these are proved always to pass.
+**Checked at run time too.** Each path that the search finds is checked against the capacities, and
+each finished link against the capacity of its own cut. Unlike a plan's check, these are proved always to pass.
 
 **Only tested:** that the search for a plan ends without a panic and passes its check, that a budget
 gets the same one of several tied plans as its strength does, the wording of refusals, which of

@@ -2,7 +2,7 @@
 // whichever search proposes the paths, no cut between the source and their ends is below its value.
 
 import ./network { Edge, Network, degree }
-import ./splits { capacity_across, separates, side_of }
+import ./splits { are_together, capacity_across, separates, side_of }
 
 pub type Flow {
   pub readonly network: read Network,
@@ -131,9 +131,9 @@ pub proof fn is_within_degree(flow: Flow) {
   prove capacity_across(flow.network.edges, alone) == degree(flow.network.edges, flow.source)
 }
 
-// Every edge out of a blocked side is full, so its cut is no more than the flow.
+// Every edge out of the source's side is full, so the cut is no more than the flow.
 pub proof fn blocked_cut_is_within(flow: Flow, nodes: [Size]) {
-  require flow.is_blocked_in(nodes)
+  require flow.is_blocked_by(nodes)
   claim capacity_across(flow.network.edges, side_of(nodes, flow.network.node_count())) <= flow.value
 
   side = side_of(nodes, flow.network.node_count())
@@ -186,15 +186,17 @@ pub spec fn Flow.can_pass(self, from: Int, to: Int) -> Bool {
   any at in 0..@network.edges.size { @has_room(at, from, to) }
 }
 
-// The side has the source, and no more can flow out of it.
-pub spec fn Flow.is_blocked_in(self, side: [Size]) -> Bool {
-  side.has(@source) and every from in side {
-    from < @network.node_count() and every to in 0..@network.node_count() {
-      if @can_pass(from, to) {
-        any node in side { node == to }
+// The nodes are one side of a split, and no more can flow from the source's side to the other.
+pub spec fn Flow.is_blocked_by(self, nodes: [Size]) -> Bool {
+  @source < @network.node_count()
+    and (every node in nodes { node < @network.node_count() })
+    and every from in 0..@network.node_count() {
+      every to in 0..@network.node_count() {
+        if @can_pass(from, to) and are_together(nodes, @source, from) {
+          are_together(nodes, @source, to)
+        }
       }
     }
-  }
 }
 
 pub spec fn encloses(side: [Bool], source: Int, ends: [Size]) -> Bool {

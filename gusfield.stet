@@ -7,8 +7,9 @@ part proofs/gusfield
 import ./flow { Flow, blocked_cut_is_within, encloses, is_within_degree, no_cut_is_below }
 import ./links { Link }
 import ./network { Network }
+import ./parents { Parents }
 import ./search { Search }
-import ./splits { capacity_across, holds, separates, side_of }
+import ./splits { are_together, capacity_across, holds, separates, side_of }
 import ./ties { Ties }
 import ./tree { is_cut_of, is_tree, is_whole, root_of }
 import ./uncrossing { has_cut, is_uncrossed, uncross }
@@ -17,21 +18,24 @@ import ./uncrossing { has_cut, is_uncrossed, uncross }
 // its strength is 0.
 pub type Links {
   pub readonly network: read Network,
-  pub readonly parents: List<Size>,
+  pub readonly parents: Parents,
   pub readonly strengths: List<Int>,
 }
-  claim @parents.size == @network.node_count() and @strengths.size == @parents.size
+  claim @parents.all().size == @network.node_count() and @strengths.size == @network.node_count()
   // No link's strength is ever overstated.
-  claim every node, parent in @parents { holds(@network.edges, node, parent, @strengths[node]) }
+  claim every node, parent in @parents.all() {
+    holds(@network.edges, node, parent, @strengths[node])
+  }
 
 pub fn find_links(network: Network) -> Links {
   claim identical(result.network, network)
-  claim result.parents.is_empty() or is_tree(result.parents, root_of(result.parents))
-  claim every link, parent in result.parents {
+  claim result.parents.all().is_empty()
+    or is_tree(result.parents.all(), root_of(result.parents.all()))
+  claim every link, parent in result.parents.all() {
     if link == parent {
       result.strengths[link] == 0
     } else {
-      has_cut(network.edges, result.parents, link, result.strengths[link])
+      has_cut(network.edges, result.parents.all(), link, result.strengths[link])
     }
   }
 
@@ -39,10 +43,10 @@ pub fn find_links(network: Network) -> Links {
   claim terminates
 
   order = best_connected_first(network)
-  root = order.first() else return Links { network, parents: [], strengths: [] }
+  root = order.first() else return Links { network, parents: Parents.new(0, 0), strengths: [] }
   var links = Links {
     network,
-    parents: List.filled(order.size, root),
+    parents: Parents.new(order.size, root),
     strengths: List.filled(order.size, 0),
   }
 
@@ -57,14 +61,14 @@ pub fn find_links(network: Network) -> Links {
     invariant ties.threshold >= network.degrees[order[turn - 1]]
 
     // A node has no children until it has had its turn.
-    invariant every parent in links.parents { order[..turn].has(parent) }
-    invariant is_tree(links.parents, root) and links.strengths[root] == 0
+    invariant every parent in links.parents.all() { order[..turn].has(parent) }
+    invariant is_tree(links.parents.all(), root) and links.strengths[root] == 0
     invariant every link in order[1..turn] {
-      has_cut(network.edges, links.parents, link, links.strengths[link])
+      has_cut(network.edges, links.parents.all(), link, links.strengths[link])
     }
 
     node = order[turn]
-    parent = links.parents[node]
+    parent = links.parents.of(node)
 
     // No flow exceeds its source's degree, so a node that's tied that strongly to the sink can be a
     // sink too. Most flows then end a few edges from their source, and don't cross the network.
@@ -73,7 +77,7 @@ pub fn find_links(network: Network) -> Links {
     ties.add(Link { a: node, b: parent, strength: flow.value })
     spec before = links
     links.split(node, flow.value, side)
-    proof stays_a_tree(before.parents, root, node, side, links.parents)
+    proof stays_a_tree(before.parents.all(), root, node, side, links.parents.all())
     proof keeps_cuts(before, root, order[..turn], node, flow.value, side, links)
   }
 
@@ -82,7 +86,7 @@ pub fn find_links(network: Network) -> Links {
   links
 }
 
-// The nodes on the source's side of a weakest cut between two nodes. The flow's value is then their
+// The nodes on one side of a weakest cut between two nodes. The flow's value is then their
 // strength.
 pub fn weakest_side(
   edit search: Search,
@@ -98,8 +102,7 @@ pub fn weakest_side(
     and source != sink
     and ties.threshold >= ties.network.degrees[source]
   claim identical(search.arcs.network, ties.network) and identical(flow.network, ties.network)
-  claim result.has(source)
-    and not result.has(sink)
+  claim not are_together(result, source, sink)
     and every node in result { node < ties.network.node_count() }
   claim holds(ties.network.edges, source, sink, flow.value)
   claim capacity_across(ties.network.edges, side_of(result, ties.network.node_count()))
@@ -141,44 +144,41 @@ fn best_connected_first(network: Network) -> List<Size> {
   keyed.map(((node, _)) => node)
 }
 
-// Records a weakest cut between a node and its parent. `side` has the nodes on the node's side.
+// Records a weakest cut between a node and its parent, in time that depends only on the size of
+// `side`, which has the nodes on either one of its sides.
 fn Links.split(edit self, node: Size, strength: Int, side: [Size]) {
-  proved require can_split(@parents, node, side)
-  proved require holds(@network.edges, node, @parents[node], strength)
-  proved require side.has(node)
-    and capacity_across(@network.edges, side_of(side, @parents.size)) <= strength
-  claim identical(@network, old @network) and are_split(old @parents, node, side, @parents)
+  proved require can_split(@parents.all(), node, side)
+  proved require holds(@network.edges, node, @parents.all()[node], strength)
+  proved require capacity_across(@network.edges, side_of(side, @strengths.size)) <= strength
+  claim identical(@network, old @network)
+    and are_split((old self).parents.all(), node, side, @parents.all())
   claim @strengths == strengths_after(old self, node, strength, side)
   claim never panics
 
-  parent = @parents[node]
-  @strengths[node] = strength
+  parent = @parents.of(node)
+  grandparent = @parents.of(parent)
+  has_node = side.has(node)
+
+  // All the parent's children go to the end that isn't listed, and then those that are listed move.
+  (unlisted, listed) = if has_node { (parent, node) } else { (node, parent) }
+  if not has_node { @parents.exchange_children(parent, node) }
   for at, other in side {
-    invariant every moved, above in @parents {
-      above
-        == if moved != node and (old @parents)[moved] == parent and side[..at].has(moved) {
-          node
-        } else {
-          (old @parents)[moved]
-        }
+    invariant @parents.all().size == @strengths.size
+    invariant every moved, above in (old self).parents.all() {
+      @parents.all()[moved]
+        == if above != parent { above } else if side[..at].has(moved) { listed } else { unlisted }
     }
 
-    if other != node and @parents[other] == parent {
-      confirm_within(@strengths[other], strength)
-      @parents[other] = node
-    }
+    if @parents.of(other) == unlisted { @parents.set(other, listed) }
   }
 
   // The parent's own link may lead to the node's side too, and then the two change places.
-  grandparent = @parents[parent]
-  if side.has(grandparent) {
-    confirm_within(@strengths[parent], strength)
-    (@parents[node], @strengths[node]) = (grandparent, @strengths[parent])
-    (@parents[parent], @strengths[parent]) = (node, strength)
+  if side.has(grandparent) == has_node {
+    @parents.set(node, grandparent)
+    @parents.set(parent, node)
+    (@strengths[node], @strengths[parent]) = (@strengths[parent], strength)
+  } else {
+    @parents.set(node, parent)
+    @strengths[node] = strength
   }
-}
-
-// A link that moves across a cut keeps its strength, which is only sound if the cut is as strong.
-fn confirm_within(link_strength: Int, cut_strength: Int) {
-  if link_strength > cut_strength { panic("a cut can't be weaker than a link that it separates") }
 }

@@ -172,10 +172,15 @@ fn bottleneck(network: Network, a: Size, b: Size) -> Bottleneck {
 
   var search = Search.new(network), flow = Flow.new(network)
   nodes = weakest_side(edit search, edit flow, Ties.new(network), a, b)
-  var side = List.filled(network.node_count(), false)
-  for node in nodes { side[node] = true }
+  has_a = nodes.has(a)
+  var side = List.filled(network.node_count(), not has_a)
+  for node in nodes { side[node] = has_a }
 
-  prove side == side_of(nodes, network.node_count())
+  prove every edge in network.edges {
+    separates(side, edge.a, edge.b)
+      == separates(side_of(nodes, network.node_count()), edge.a, edge.b)
+  }
+
   Bottleneck { strength: flow.value, side }
 }
 

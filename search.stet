@@ -6,6 +6,7 @@ part proofs/search
 import ./arcs { Arc, Arcs, node_at }
 import ./flow { Flow }
 import ./network { Network }
+import ./splits { are_together }
 
 // A breadth-first search from one end of the flow.
 type Front {
@@ -49,7 +50,8 @@ pub fn Search.new(network: Network) -> Search {
 }
 
 // Adds to the flow until it's as large as a weakest cut between its source and the sink, and
-// returns the nodes on the source's side of that cut.
+// returns the nodes on one side of that cut. That's the side that's found first, so it's the
+// smaller or not much larger.
 //
 // A path may end at any node that passes `is_sink`. The sink has to pass, and the source mustn't.
 // Another node may only pass if no cut below the source's degree separates it from the sink.
@@ -65,7 +67,7 @@ pub fn Search.maximize(
   proved require is_sink(sink) and not is_sink(flow.source)
   claim flow.source == old flow.source and identical(flow.network, old flow.network)
   claim identical(@arcs, old @arcs)
-  claim flow.is_blocked_in(result) and not result.has(sink)
+  claim flow.is_blocked_by(result) and not are_together(result, flow.source, sink)
   claim every end in flow.ends { (old flow.ends).has(end) or is_sink(end) }
   claim never panics
   claim terminates
@@ -96,11 +98,9 @@ pub fn Search.maximize(
       }
 
       if @fronts[turn].next == @fronts[turn].nodes.size {
-        side = @source_side(turn)
-
         // Without this step the proof is near the prover's limit, and can fail for an importer.
-        proof stuck_front_blocks(self, flow, sink, turn, side)
-        return side
+        proof stuck_front_blocks(self, flow, sink, turn)
+        return @fronts[turn].nodes
       }
 
       if @advance(turn, flow, proof_only(sink), is_sink) { break }
@@ -131,22 +131,6 @@ fn Front.clear(edit self, edit levels: List<Int>) {
   for node in @nodes { levels[node] = unreached }
   @nodes.clear()
   (@next, @arc_count) = (0, 0)
-}
-
-// A front that has nowhere left to go has reached all of its own side.
-fn Search.source_side(self, stuck: Size) -> List<Size> {
-  claim every node in result { node < @levels.size }
-  claim every node, level in @levels {
-    result.has(node) == if stuck == from_source { level > 0 } else { level >= 0 }
-  }
-
-  if stuck == from_source { return @fronts[from_source].nodes }
-  var side = List<Size>()
-  for node, level in @levels {
-    if level >= 0 { side.push(node) }
-  }
-
-  side
 }
 
 // Takes a front one level further along the arcs that have room, and says whether there's now a

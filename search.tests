@@ -10,7 +10,7 @@ test "a flow is as large as the weakest cut, and the search returns a side of th
     flow.restart(source)
     side = search.maximize(edit flow, 0, node => node == 0)
     expect flow.value == given.strength(source, 0)
-    expect side.has(source) and not side.has(0)
+    expect side.has(source) != side.has(0)
     expect given.capacity_leaving(node => side.has(node)) == flow.value
   }
 }
@@ -38,6 +38,6 @@ test "a cut beside the sink is found without searching the rest of the network" 
   network = Network.new(101, edges_of(chain))
   var search = Search.new(network), flow = Flow.new(network)
   flow.restart(1)
-  expect search.maximize(edit flow, 0, node => node == 0).size == 100
+  expect search.maximize(edit flow, 0, node => node == 0) == [0]
   expect search.levels.count(level => level != unreached) == 2
 }

@@ -26,6 +26,11 @@ pub spec fn side_of(nodes: [Size], node_count: Size) -> [Bool] {
   range_list(0, node_count).map(node => any listed in nodes { listed == node })
 }
 
+// Whether a and b are on the same side, if these are the nodes of either one.
+pub spec fn are_together(nodes: [Size], a: Int, b: Int) -> Bool {
+  (any node in nodes { node == a }) == (any node in nodes { node == b })
+}
+
 // The capacity that has to fail for the two sides to lose touch.
 pub spec fn capacity_across(edges: [Edge], side: [Bool]) -> Int {
   edges.sum(edge => if separates(side, edge.a, edge.b) { edge.capacity } else { 0 })

@@ -89,7 +89,7 @@ pub fn CutTree.new(node_count: Size, edges: [Edge]) -> CutTree fails NetworkErro
   checked = Network.new(node_count, edges)
   found = gusfield.find_links(checked)
   spec strengths = found.strengths
-  shape = Tree.new(found.parents)
+  shape = Tree.new(found.parents.list())
   prove every link, strength in strengths {
     capacity_across(checked.edges, shape.side_below(link)) == strength
   } by {

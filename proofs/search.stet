@@ -180,15 +180,11 @@ proof fn source_is_alive(
 }
 
 // A front with nowhere left to go has followed every edge that has room across its border.
-proof fn stuck_front_blocks(search: Search, flow: Flow, sink: Size, stuck: Size, side: [Size]) {
+proof fn stuck_front_blocks(search: Search, flow: Flow, sink: Size, stuck: Size) {
   require search.has_levels(flow, sink), stuck < 2
   require search.has_followed(stuck, search.fronts[stuck].nodes.size, flow)
-  require every node in side { node < search.levels.size }
-  require every node, level in search.levels {
-    side.has(node) == if stuck == from_source { level > 0 } else { level >= 0 }
-  }
-
-  claim flow.is_blocked_in(side)
+  claim flow.is_blocked_by(search.fronts[stuck].nodes)
+  claim not are_together(search.fronts[stuck].nodes, flow.source, sink)
 
   // Saying this of the levels first keeps the search short.
   prove every from, level in search.levels {
