@@ -4,13 +4,10 @@
 
 part proofs/gusfield
 
-import ./flow { Flow, blocked_cut_is_within, encloses, is_within_degree, no_cut_is_below }
-import ./links { Link }
+import ./cutter { Cutter, Parting }
 import ./network { Network }
 import ./parents { Parents }
-import ./search { Search }
 import ./splits { are_together, capacity_across, holds, separates, side_of }
-import ./ties { Ties }
 import ./tree { is_cut_of, is_tree, is_whole, root_of }
 import ./uncrossing { has_cut, is_uncrossed, uncross }
 
@@ -50,15 +47,9 @@ pub fn find_links(network: Network) -> Links {
     strengths: List.filled(order.size, 0),
   }
 
-  var search = Search.new(network), flow = Flow.new(network), ties = Ties.new(network)
+  var cutter = Cutter.new(network)
   for turn in 1..order.size {
-    invariant identical(links.network, network)
-      and identical(search.arcs.network, network)
-      and identical(flow.network, network)
-      and identical(ties.network, network)
-
-    // The degrees only fall, so the ties that are known still count for this node.
-    invariant ties.threshold >= network.degrees[order[turn - 1]]
+    invariant identical(links.network, network) and identical(cutter.network, network)
 
     // A node has no children until it has had its turn.
     invariant every parent in links.parents.all() { order[..turn].has(parent) }
@@ -68,17 +59,11 @@ pub fn find_links(network: Network) -> Links {
     }
 
     node = order[turn]
-    parent = links.parents.of(node)
-
-    // No flow exceeds its source's degree, so a node that's tied that strongly to the sink can be a
-    // sink too. Most flows then end a few edges from their source, and don't cross the network.
-    ties.lower_to(network.degrees[node])
-    side = weakest_side(edit search, edit flow, ties, node, parent)
-    ties.add(Link { a: node, b: parent, strength: flow.value })
+    Parting { side, strength } = cutter.weakest(node, links.parents.of(node))
     spec before = links
-    links.split(node, flow.value, side)
+    links.split(node, strength, side)
     proof stays_a_tree(before.parents.all(), root, node, side, links.parents.all())
-    proof keeps_cuts(before, root, order[..turn], node, flow.value, side, links)
+    proof keeps_cuts(before, root, order[..turn], node, strength, side, links)
   }
 
   proof pigeonhole_in_range(order, node => node, 0, order.size)
@@ -86,57 +71,10 @@ pub fn find_links(network: Network) -> Links {
   links
 }
 
-// The nodes on one side of a weakest cut between two nodes. The flow's value is then their
-// strength.
-pub fn weakest_side(
-  edit search: Search,
-  edit flow: Flow,
-  ties: Ties,
-  source: Size,
-  sink: Size,
-) -> List<Size> {
-  proved require identical(search.arcs.network, ties.network)
-    and identical(flow.network, ties.network)
-  proved require source < ties.network.node_count()
-    and sink < ties.network.node_count()
-    and source != sink
-    and ties.threshold >= ties.network.degrees[source]
-  claim identical(search.arcs.network, ties.network) and identical(flow.network, ties.network)
-  claim not are_together(result, source, sink)
-    and every node in result { node < ties.network.node_count() }
-  claim holds(ties.network.edges, source, sink, flow.value)
-  claim capacity_across(ties.network.edges, side_of(result, ties.network.node_count()))
-    <= flow.value
-  claim never panics
-  claim terminates
-
-  flow.restart(source)
-  side = search.maximize(edit flow, sink, other => other != source and ties.are_tied(other, sink))
-
-  proof is_within_degree(flow)
-  proof blocked_cut_is_within(flow, side)
-  if flow.value > ties.threshold or not flow.ends.all(end => ties.are_tied(end, sink)) {
-    panic("a flow has to end at nodes that are tied to its sink")
-  }
-
-  // A split either has all the flow's ends on the sink's side, or cuts one off from the sink.
-  prove every split: List<Bool> {
-    if separates(split, source, sink) { capacity_across(ties.network.edges, split) >= flow.value }
-  } by {
-    if encloses(split, source, flow.ends) { no_cut_is_below(flow, split) }
-  }
-
-  side
-}
-
-// Taking the nodes in this order gives each later flow many sinks, and lets the threshold of the
-// ties only fall.
+// Taking the nodes in this order gives each later flow many sinks.
 fn best_connected_first(network: Network) -> List<Size> {
   claim result.size == network.node_count() and result.all_distinct(node => node)
   claim every node in result { node < result.size }
-  claim every at in 1..result.size {
-    network.degrees[result[at - 1]] >= network.degrees[result[at]]
-  }
 
   // The keys are worked out first, since a sort isn't proved to ask only about its own items.
   var keyed = List.filled_by(network.node_count(), node => (Size(node), -network.degrees[node]))

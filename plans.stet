@@ -6,15 +6,12 @@
 part proofs/plans
 
 import ./cost { Cost, free }
-import ./flow { Flow }
-import ./gusfield { weakest_side }
+import ./cutter { Cutter }
 import ./network { Edge, Network, is_acceptable }
 import ./offers { Market, Offer, are_listed, full_capacity, is_within_full }
 import ./router { Router }
 import ./routing { Routing, costs_least, is_enough, is_wide_enough, total_weight, width_across }
-import ./search { Search }
 import ./splits { capacity_across, holds, is_strength, separates, side_of }
-import ./ties { Ties }
 import ./upgrades {
   can_afford, capacity_after, crosses, everything, is_cheapest, is_loop, is_purchase, is_upgrade,
   item, reaches, total_price,
@@ -170,18 +167,18 @@ fn bottleneck(network: Network, a: Size, b: Size) -> Bottleneck {
   claim never panics
   claim terminates
 
-  var search = Search.new(network), flow = Flow.new(network)
-  nodes = weakest_side(edit search, edit flow, Ties.new(network), a, b)
-  has_a = nodes.has(a)
+  var cutter = Cutter.new(network)
+  found = cutter.weakest(a, b)
+  has_a = found.side.has(a)
   var side = List.filled(network.node_count(), not has_a)
-  for node in nodes { side[node] = has_a }
+  for node in found.side { side[node] = has_a }
 
   prove every edge in network.edges {
     separates(side, edge.a, edge.b)
-      == separates(side_of(nodes, network.node_count()), edge.a, edge.b)
+      == separates(side_of(found.side, network.node_count()), edge.a, edge.b)
   }
 
-  Bottleneck { strength: flow.value, side }
+  Bottleneck { strength: found.strength, side }
 }
 
 // All that a plan states is true, its edges get a tree, and its strength can't be had for less.

@@ -5,87 +5,76 @@ import ./links { Link }
 import ./network { Network }
 import ./splits { holds }
 
-// The threshold only falls, so the groups of tied nodes only merge.
-pub type Ties {
-  pub readonly network: read Network,
-  pub readonly threshold: Int,
-  // Each node's group is named by one of its members, and is listed under that leader.
-  leaders: List<Size>,
-  members: List<List<Size>>,
-  // The links that are still to be merged, strongest first.
-  waiting: Heap<Link>,
-}
-  claim @leaders.size == @network.node_count() and @members.size == @leaders.size
-  claim every node, leader in @leaders {
-    leader < @leaders.size and holds(@network.edges, node, leader, @threshold)
+// A node's way up to a more senior one, or a strength below 0 if it has none.
+type Tie { senior: Size, strength: Int }
+
+// The ties form a forest that joins the same nodes as the links do, at every threshold. Seniority
+// is scattered over the nodes, which keeps the forest shallow however the links are arranged.
+pub type Ties { pub readonly network: read Network, above: List<Tie> }
+  claim @above.size == @network.node_count()
+  claim every node, tie in @above {
+    tie.senior < @above.size
+      and if tie.strength >= 0 {
+        rank(tie.senior) < rank(node) and holds(@network.edges, node, tie.senior, tie.strength)
+      }
   }
-  claim every leader, nodes in @members {
-    every node in nodes {
-      node < @leaders.size and holds(@network.edges, node, leader, @threshold)
-    }
-  }
-  claim every link in @waiting.items() { is_true_of(link, @network) }
 
 // At first, each node is only tied to itself.
 pub fn Ties.new(network: Network) -> Ties {
-  claim identical(result.network, network) and result.threshold == Int.max_value()
+  claim identical(result.network, network)
   claim never panics
 
-  Ties {
-    network,
-    threshold: Int.max_value(),
-    leaders: List.filled_by(network.node_count(), node => Size(node)),
-    members: List.filled_by(network.node_count(), node => [Size(node)]),
-    waiting: Heap(),
+  Ties { network, above: List.filled(network.node_count(), Tie { senior: 0, strength: -1 }) }
+}
+
+// The most senior node that this one is tied to, so two nodes are tied just if they have the same.
+// This has an answer for any numbers, since the search's claims ask it about any node.
+pub fn Ties.leader(self, node: Size, threshold: Int) -> Size {
+  claim holds(@network.edges, node, result, threshold) and rank(result) <= rank(node)
+  claim if node < @above.size {
+    result < @above.size and @above[result].strength < max(threshold, 0)
   }
-}
 
-// This has an answer for any numbers, since the search's claims ask it about any node. With
-// `get` in place of the indexes, an importer's proof can't see that (slow/importer.sh).
-pub fn Ties.are_tied(self, a: Size, b: Size) -> Bool {
-  claim if result { holds(@network.edges, a, b, @threshold) }
-
-  a < @leaders.size and b < @leaders.size and @leaders[a] == @leaders[b]
-}
-
-// The link ties its ends once `lower_to` has come down to its strength.
-pub fn Ties.add(edit self, link: Link) {
-  proved require is_true_of(link, @network)
-  claim identical(@network, old @network) and @threshold == old @threshold
-  claim never panics
-
-  @waiting.push(link, is_stronger)
-}
-
-pub fn Ties.lower_to(edit self, threshold: Int) {
-  require threshold <= @threshold
-  claim identical(@network, old @network) and @threshold == threshold
   claim never panics
   claim terminates
 
-  @threshold = threshold
-  while @waiting.peek() is some(link) and link.strength >= threshold {
-    decreases @waiting.size
+  var leader = node
+  while leader < @above.size and @above[leader].strength >= max(threshold, 0) {
+    invariant holds(@network.edges, node, leader, threshold) and rank(leader) <= rank(node)
+    invariant node >= @above.size or leader < @above.size
+    decreases rank(leader)
 
-    @merge(@leaders[link.a], @leaders[link.b])
-    @waiting.pop(is_stronger)
+    leader = @above[leader].senior
+  }
+
+  leader
+}
+
+pub fn Ties.add(edit self, link: Link) {
+  proved require is_true_of(link, @network)
+  claim identical(@network, old @network)
+  claim never panics
+  claim terminates
+
+  var next = link
+  while next.strength >= 0 {
+    invariant identical(@network, old @network) and next.a < @above.size and next.b < @above.size
+    invariant next.strength < 0 or is_true_of(next, @network)
+    decreases Int(rank(next.a)) + Int(rank(next.b))
+
+    (a, b) = (@leader(next.a, next.strength), @leader(next.b, next.strength))
+    if rank(a) == rank(b) { return }
+    (senior, junior) = if rank(a) < rank(b) { (a, b) } else { (b, a) }
+
+    // The junior's old tie is weaker than its new one, so the senior can take it over.
+    weaker = replace(edit @above[junior], Tie { senior, strength: next.strength })
+    if weaker.strength < 0 { return }
+    next = Link { a: senior, b: weaker.senior, strength: weaker.strength }
   }
 }
 
-// Only the smaller group's members get a new leader, so no node gets more than log n of them.
-fn Ties.merge(edit self, a: Size, b: Size) {
-  proved require a < @leaders.size and b < @leaders.size and holds(@network.edges, a, b, @threshold)
-  claim identical(@network, old @network) and @threshold == old @threshold
-  claim identical(@waiting, old @waiting)
-  claim never panics
-
-  (smaller, larger) = if @members[a].size < @members[b].size { (a, b) } else { (b, a) }
-  moved = replace(edit @members[smaller], [])
-  for node in moved { @leaders[node] = larger }
-  @members[larger].extend(moved)
-}
-
-fn is_stronger(a: Link, b: Link) -> Bool { a.strength > b.strength }
+// A hash that's different for each node. The lowest is the most senior.
+fn rank(node: Int) -> u64 { u64.wrap(node) *% 0x9e37_79b9_7f4a_7c15 }
 
 // The link is between two of the network's nodes, and doesn't overstate their strength.
 spec fn is_true_of(link: Link, network: Network) -> Bool {

@@ -6,21 +6,19 @@ test "two nodes are tied just if the links so far that meet the threshold lead b
   network = Network.new(given.node_count, given.edges)
   var ties = Ties.new(network)
 
-  // An edge is a true link, since any cut between its ends has at least its capacity. Links come in
-  // as the threshold falls, so some are above it already and some have to wait.
-  for done, threshold in given.edges.map(edge => edge.capacity).sorted().reversed() {
-    edge = given.edges[done]
+  // An edge is a true link, since any cut between its ends has at least its capacity.
+  for done, edge in given.edges {
     ties.add(Link { a: edge.a, b: edge.b, strength: edge.capacity })
-    ties.lower_to(threshold)
+    for threshold in Set.of(given.edges.map(other => other.capacity)) {
+      strong = Sample {
+        node_count: given.node_count,
+        edges: given.edges[..=done].filter(other => other.capacity >= threshold),
+      }
 
-    strong = Sample {
-      node_count: given.node_count,
-      edges: given.edges[..=done].filter(other => other.capacity >= threshold),
-    }
-
-    for a in 0..given.node_count {
-      for b, is_reached in strong.reached_without([], a) {
-        expect ties.are_tied(a, b) == is_reached
+      for a in 0..given.node_count {
+        for b, is_reached in strong.reached_without([], a) {
+          expect (ties.leader(a, threshold) == ties.leader(b, threshold)) == is_reached
+        }
       }
     }
   }
