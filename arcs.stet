@@ -38,6 +38,12 @@ pub fn Arcs.new(network: Network) -> Arcs {
   Arcs { network, all, starts }
 }
 
+pub fn Arcs.count_at(self, node: Size) -> Size {
+  proved require node < @network.node_count()
+
+  @starts[node + 1] - @starts[node]
+}
+
 pub fn Arc.carried(self, flow: Flow) -> Int { flow.carried[@edge] * @direction }
 
 pub fn Arc.has_room(self, flow: Flow) -> Bool { @carried(flow) < @capacity }

@@ -1,5 +1,6 @@
 // Finds weakest cuts between pairs of nodes, and uses each to make the later ones quicker.
 
+import ./districts { Districts }
 import ./flow { Flow, blocked_cut_is_within, encloses, is_within_degree, no_cut_is_below }
 import ./links { Link }
 import ./network { Network }
@@ -10,16 +11,29 @@ import ./ties { Ties }
 // The nodes on one side of a cut, which is usually the smaller, and the most that can cross it.
 pub data Parting { side: List<Size>, strength: Int }
 
-pub type Cutter { pub readonly network: read Network, search: Search, flow: Flow, ties: Ties }
+pub type Cutter {
+  pub readonly network: read Network,
+  search: Search,
+  flow: Flow,
+  ties: Ties,
+  districts: Districts,
+}
   claim identical(@search.arcs.network, @network)
     and identical(@flow.network, @network)
     and identical(@ties.network, @network)
+    and identical(@districts.network, @network)
 
 pub fn Cutter.new(network: Network) -> Cutter {
   claim identical(result.network, network)
   claim never panics
 
-  Cutter { network, search: Search.new(network), flow: Flow.new(network), ties: Ties.new(network) }
+  Cutter {
+    network,
+    search: Search.new(network),
+    flow: Flow.new(network),
+    ties: Ties.new(network),
+    districts: Districts.new(network),
+  }
 }
 
 pub fn Cutter.weakest(edit self, source: Size, sink: Size) -> Parting {
@@ -30,29 +44,51 @@ pub fn Cutter.weakest(edit self, source: Size, sink: Size) -> Parting {
   claim never panics
   claim terminates
 
-  // No flow exceeds its source's degree, so a node that's tied that strongly to the sink can be a
-  // sink too. Most flows then end a few edges from their source, and don't cross the network.
-  found = @fill(source, sink, @network.degrees[source])
+  found = if @districts.enter(source, sink) is some(district) {
+    @weakest_within(district, source, sink)
+  } else {
+    @fill(source, sink, @network.degrees[source], none)
+  }
+
   @ties.add(Link { a: source, b: sink, strength: found.strength })
+  @districts.add(@search.arcs, source, sink, found.side)
   found
 }
 
-// Sends all that it can from the source to the nodes that are tied to the sink at a threshold.
-fn Cutter.fill(edit self, source: Size, sink: Size, threshold: Int) -> Parting {
-  proved require source < @network.node_count() and sink < @network.node_count() and source != sink
-  claim identical(@network, old @network) and result.parts(@network, source, sink)
-  claim result.strength <= @network.degrees[source]
-  claim holds(@network.edges, source, sink, min(result.strength, threshold))
-  claim never panics
-  claim terminates
+// What's outside the district is either all on the sink's side or all on the source's, and each of
+// those takes a flow that stops at the district's border.
+fn Cutter.weakest_within(edit self, district: Size, source: Size, sink: Size) -> Parting {
+  first = @fill(source, sink, @network.degrees[source], district)
+  if @has_reached(sink) { return first }
+  weaker(first, @fill(sink, source, @network.degrees[sink], district))
+}
 
+// Sends all that it can from the source to the nodes that are tied to the sink at a threshold, and
+// to those outside the district, if there is one.
+//
+// No flow exceeds its source's degree, so a node that's tied that strongly is as good as the sink.
+// Most flows then end a few edges from their source, and don't cross the network.
+fn Cutter.fill(edit self, source: Size, sink: Size, threshold: Int, district: Size?) -> Parting {
   leader = @ties.leader(sink, threshold)
   @flow.restart(source)
   side = @search.maximize(edit @flow, sink, node => {
-    node != source and @ties.leader(node, threshold) == leader
+    is_outside = district is some(at) and not @districts.has(at, node)
+    node != source and (is_outside or @ties.leader(node, threshold) == leader)
   })
 
   Parting { side, strength: @flow.value }
+}
+
+// Whether the flow ends only at nodes that are tied to the sink by as much as its value.
+fn Cutter.has_reached(self, sink: Size) -> Bool {
+  claim if result { holds(@network.edges, @flow.source, sink, @flow.value) }
+
+  leader = @ties.leader(sink, @flow.value)
+  @flow.ends.all(end => @ties.leader(end, @flow.value) == leader)
+}
+
+fn weaker(take first: Parting, take second: Parting) -> Parting {
+  if second.strength < first.strength { second } else { first }
 }
 
 // This separates a from b, and has no more capacity than it states.

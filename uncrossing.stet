@@ -14,6 +14,17 @@ pub spec fn has_cut(edges: [Edge], parents: [Size], link: Int, strength: Int) ->
   }
 }
 
+// This is a weakest split between some two nodes.
+pub spec fn is_weakest(network: Network, side: [Bool]) -> Bool {
+  any near in 0..network.degrees.size {
+    any far in 0..network.degrees.size {
+      is_inside(side, near)
+        and not is_inside(side, far)
+        and holds(network.edges, near, far, capacity_across(network.edges, side))
+    }
+  }
+}
+
 // Each link that has others below it stands for a weakest cut between its ends.
 pub spec fn has_weakest_branches(edges: [Edge], parents: [Size], strengths: [Int]) -> Bool {
   strengths.size == parents.size and every link, parent in parents {
