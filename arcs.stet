@@ -44,6 +44,13 @@ pub fn Arcs.count_at(self, node: Size) -> Size {
   @starts[node + 1] - @starts[node]
 }
 
+// A hub has so many arcs that a search should end there, and not go through it.
+pub fn Arcs.is_hub(self, node: Size) -> Bool {
+  proved require node < @network.node_count()
+
+  @count_at(node) > 64
+}
+
 pub fn Arc.carried(self, flow: Flow) -> Int { flow.carried[@edge] * @direction }
 
 pub fn Arc.has_room(self, flow: Flow) -> Bool { @carried(flow) < @capacity }

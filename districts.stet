@@ -7,7 +7,8 @@ import ./network { Network }
 import ./splits { side_of }
 import ./uncrossing { is_weakest }
 
-// A search may cover all of a district for each of its nodes, so a large one would cost too much.
+// A search may cover all of a district for each of its nodes, so a large one would cost too much,
+// and so would one with a hub.
 const most_arcs = 1000
 
 type District { nodes: List<Size>, arc_count: Int }
@@ -58,7 +59,7 @@ pub fn Districts.add(edit self, arcs: Arcs, node: Size, parent: Size, side: [Siz
   var arc_count = 0
   for other in side {
     arc_count += arcs.count_at(other)
-    if arc_count > room { return }
+    if arc_count > room or arcs.is_hub(other) { return }
   }
 
   @homes[if side.has(node) { node } else { parent }] = @found.size

@@ -4,6 +4,7 @@
 
 part proofs/gusfield
 
+import ./arcs { Arcs }
 import ./cutter { Cutter, Parting }
 import ./network { Network }
 import ./parents { Parents }
@@ -39,7 +40,7 @@ pub fn find_links(network: Network) -> Links {
   claim never panics
   claim terminates
 
-  order = best_connected_first(network)
+  order = best_connected_first(Arcs.new(network))
   root = order.first() else return Links { network, parents: Parents.new(0, 0), strengths: [] }
   var links = Links {
     network,
@@ -71,13 +72,18 @@ pub fn find_links(network: Network) -> Links {
   links
 }
 
-// Taking the nodes in this order gives each later flow many sinks.
-fn best_connected_first(network: Network) -> List<Size> {
-  claim result.size == network.node_count() and result.all_distinct(node => node)
+// Taking the nodes in this order gives each later flow many sinks. Hubs come first even if their
+// edges are thin, and the others go by their degrees.
+fn best_connected_first(arcs: Arcs) -> List<Size> {
+  claim result.size == arcs.network.node_count() and result.all_distinct(node => node)
   claim every node in result { node < result.size }
 
   // The keys are worked out first, since a sort isn't proved to ask only about its own items.
-  var keyed = List.filled_by(network.node_count(), node => (Size(node), -network.degrees[node]))
+  var keyed = List.filled_by(arcs.network.node_count(), node => {
+    degree = arcs.network.degrees[node]
+    (Size(node), if arcs.is_hub(node) { -1 - degree } else { Int.max_value() - degree })
+  })
+
   keyed.sort_by_int(((_, key)) => key)
   keyed.map(((node, _)) => node)
 }
