@@ -1,5 +1,5 @@
 // Builds the trees of everyday networks of 100,000 nodes, which has to take seconds.
-import ../bench/everyday { two_routers }
+import ../bench/everyday { line_rate_grid, sites_on_map, two_routers }
 import ../weakcut { CutTree, Edge }
 
 data Failed { network: Text, reason: Text }
@@ -31,4 +31,14 @@ fn check_two_routers() {
   check("two routers, equal lines", 100_000, equal, 10s, [(0, 1, 500_390), (0, 99_999, 20)])
 }
 
-fn main() { check_two_routers() }
+// These two take a few seconds each, and their limit leaves room for a busy machine.
+fn check_grid_and_map() {
+  grid = [(0, 99_855, 11), (25_000, 75_000, 151), (50_000, 50_001, 121)]
+  check("map", 100_000, sites_on_map(100_000, 1), 30s, [(0, 1, 259), (0, 99_999, 250)])
+  check("grid", 99_856, line_rate_grid(99_856, 1), 30s, grid)
+}
+
+fn main() {
+  check_two_routers()
+  check_grid_and_map()
+}
