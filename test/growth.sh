@@ -3,12 +3,14 @@
 # network's size. It counts work and doesn't time it, so a busy machine can't change the verdict.
 set -e
 
+# The work of some code, which is run in the file $1.
+cost() {
+  stet eval "$1" --cost "$2" | sed -n '/=> ok$/,$s/.*cost: \([0-9]*\) units of work.*/\1/p'
+}
+
 # The work for a network of $1 nodes, which a helper in shapes.tests makes from `node_count`. If
 # there's a $3, it's a call to make on the tree.
-work() {
-  stet eval weakcut.stet --cost "node_count = $1; _ = tree_of(shapes.$2)$3" |
-    sed -n '/=> ok$/,$s/.*cost: \([0-9]*\) units of work.*/\1/p'
-}
+work() { cost weakcut.stet "node_count = $1; _ = tree_of(shapes.$2)$3"; }
 
 # Four times the nodes take 4 times the work if it's linear, and 16 times if it's quadratic.
 check() {
@@ -38,5 +40,15 @@ done
 
 check "planned_sites(node_count)" ".cut(0, 1)"
 check "planned_sites(node_count)" ".weakest_cut()"
+
+# On a grid or a map, each flow has to spread out before it finds its sinks. That's more work for
+# each node, but it mustn't depend much on the draw or the numbering.
+for kind in line_rate_grid sites_on_map; do
+  for edges in "$kind(10000, 2)" "$kind(10000, 3)" "everyday.shuffled(10000, $kind(10000, 4))"; do
+    units=$(cost test/large_builds.stet "_ = CutTree.new(10000, $edges)")
+    echo "$edges: $units units of work"
+    [ "$units" -lt 1200000000 ] || status=1
+  done
+done
 
 exit $status
