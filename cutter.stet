@@ -47,12 +47,21 @@ pub fn Cutter.weakest(edit self, source: Size, sink: Size) -> Parting {
   found = if @districts.enter(source, sink) is some(district) {
     @weakest_within(district, source, sink)
   } else {
-    @fill(source, sink, @network.degrees[source], none)
+    @weakest_anywhere(source, sink)
   }
 
   @ties.add(Link { a: source, b: sink, strength: found.strength })
   @districts.add(@search.arcs, source, sink, found.side)
   found
+}
+
+// A node that's tied to the sink as strongly as the source will be is as good as the sink itself,
+// so most flows can end a few edges away. That strength isn't known yet, and may be far below the
+// source's degree. So a first flow ends at any tied node, and its cut says what's enough.
+fn Cutter.weakest_anywhere(edit self, source: Size, sink: Size) -> Parting {
+  first = @fill(source, sink, 1, none)
+  if @has_reached(sink) { return first }
+  weaker(first, @fill(source, sink, first.strength, none))
 }
 
 // What's outside the district is either all on the sink's side or all on the source's, and each of
@@ -65,9 +74,6 @@ fn Cutter.weakest_within(edit self, district: Size, source: Size, sink: Size) ->
 
 // Sends all that it can from the source to the nodes that are tied to the sink at a threshold, and
 // to those outside the district, if there is one.
-//
-// No flow exceeds its source's degree, so a node that's tied that strongly is as good as the sink.
-// Most flows then end a few edges from their source, and don't cross the network.
 fn Cutter.fill(edit self, source: Size, sink: Size, threshold: Int, district: Size?) -> Parting {
   leader = @ties.leader(sink, threshold)
   @flow.restart(source)

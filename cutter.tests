@@ -22,3 +22,11 @@ test "two nodes in a district are cut without a flow outside it, whichever has t
   expect cutter.weakest(3, 2).strength == 104
   expect cutter.flow.carried[..2] == [0, 0]
 }
+
+// Node 2 has a wide edge to a dead end. Its way to node 0 is through node 1, which is tied to that.
+test "a flow ends at a node that's tied by enough for it, though by less than its source's degree" {
+  network = Network.new(4, edges_of([(0, 1, 9), (1, 2, 5), (2, 3, 400)]))
+  var cutter = Cutter.new(network)
+  expect cutter.weakest(1, 0).strength == 9
+  expect cutter.weakest(2, 0).strength == 5 and cutter.flow.ends == [1]
+}
