@@ -4,6 +4,7 @@
 part proofs/search
 
 import ./arcs { Arc, Arcs, node_at }
+import ./descent { Descent }
 import ./flow { Flow }
 import ./network { Network }
 import ./splits { are_together }
@@ -30,6 +31,7 @@ pub type Search {
   levels: List<Int>,
   // For each node that was reached, its first arc that may still lead to a sink.
   next_arcs: List<Size>,
+  descent: Descent,
 }
   claim @levels.size == @arcs.network.node_count() and @next_arcs.size == @levels.size
   claim @fronts[from_source].sign == 1 and @fronts[from_sink].sign == -1
@@ -46,6 +48,7 @@ pub fn Search.new(network: Network) -> Search {
     fronts: [Front { sign: 1 }, Front { sign: -1 }],
     levels: List.filled(network.node_count(), unreached),
     next_arcs: List.filled(network.node_count(), Size(0)),
+    descent: Descent.new(network.node_count()),
   }
 }
 
@@ -107,7 +110,23 @@ pub fn Search.maximize(
     }
 
     @fill_levels(edit flow, proof_only(sink), is_sink)
+    if @has_gone_far() and flow.ends.last() is some(goal) {
+      effort = @fronts[from_source].arc_count + @fronts[from_sink].arc_count
+      @descent.send(@arcs, edit flow, goal, effort, is_sink)
+    }
   }
+}
+
+// Whether the round has covered a large area in many thin levels, as on a grid or a map. Among hubs
+// or random edges, most of a front's arcs are at its last level, and a few rounds are enough.
+fn Search.has_gone_far(self) -> Bool {
+  var all = 0, unfollowed = 0
+  for front in @fronts {
+    all += front.arc_count
+    for node in front.nodes[front.next..] { unfollowed += @arcs.count_at(node) }
+  }
+
+  all > 2000 and unfollowed < all / 4
 }
 
 // Forgets the nodes that have been reached, in time that doesn't depend on the others.

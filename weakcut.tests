@@ -66,6 +66,15 @@ test "networks of 500 nodes get their trees, whatever their shapes and capacitie
   for a in 1..given.node_count by 25 { expect built.strength(a, a - 1) == given.max_flow(a, a - 1) }
 }
 
+// Flows go far enough here to be sent downhill, which those in the networks above seldom do.
+test "large grids get their trees, whatever their capacities" {
+  given = shaped(1, 1600, :grid, each(Capacities.all))
+  built = tree_of(given)
+  for a in 1..given.node_count by 400 {
+    expect built.strength(a, a - 1) == given.max_flow(a, a - 1)
+  }
+}
+
 type MediumCount = Int where 2 <= it <= 80
 
 // The seed is generated, so `stet test --for 5m` goes on to new networks.
