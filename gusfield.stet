@@ -6,6 +6,7 @@ part proofs/gusfield
 
 import ./arcs { Arcs }
 import ./cutter { Cutter, Parting }
+import ./layout { Layout }
 import ./network { Network }
 import ./parents { Parents }
 import ./splits { are_together, capacity_across, holds, separates, side_of }
@@ -40,7 +41,8 @@ pub fn find_links(network: Network) -> Links {
   claim never panics
   claim terminates
 
-  order = best_connected_first(Arcs.new(network))
+  arcs = Arcs.new(network)
+  order = best_connected_first(arcs)
   root = order.first() else return Links { network, parents: Parents.new(0, 0), strengths: [] }
   var links = Links {
     network,
@@ -48,9 +50,10 @@ pub fn find_links(network: Network) -> Links {
     strengths: List.filled(order.size, 0),
   }
 
-  var cutter = Cutter.new(network)
+  layout = Layout.new(arcs)
+  var cutter = Cutter.new(layout.network)
   for turn in 1..order.size {
-    invariant identical(links.network, network) and identical(cutter.network, network)
+    invariant identical(links.network, network) and identical(cutter.network, layout.network)
 
     // A node has no children until it has had its turn.
     invariant every parent in links.parents.all() { order[..turn].has(parent) }
@@ -60,7 +63,8 @@ pub fn find_links(network: Network) -> Links {
     }
 
     node = order[turn]
-    Parting { side, strength } = cutter.weakest(node, links.parents.of(node))
+    found = cutter.weakest(layout.places[node], layout.places[links.parents.of(node)])
+    Parting { side, strength } = layout.restored(found)
     spec before = links
     links.split(node, strength, side)
     proof stays_a_tree(before.parents.all(), root, node, side, links.parents.all())
