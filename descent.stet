@@ -11,7 +11,7 @@ import ./arcs { Arc, Arcs, fill, is_path, node_at }
 import ./flow { Flow }
 
 // The difference in height between neighbors, to begin with. A node is raised by 1.
-const slope = 2
+const slope = 3
 
 // How far above the edge of the surveyed area a node is raised before it's taken for a dead end.
 const headroom = 20 * slope
@@ -41,7 +41,7 @@ pub fn Descent.send(
   effort: Int,
   is_sink: fn(Size) -> Bool,
 ) {
-  if not @survey(arcs, flow, goal, 4 * effort) { return }
+  if not @survey(arcs, flow, goal, 8 * effort) { return }
   var path = List<Arc>(), edges = List<Size>()
 
   // No one path is worth more work than another round of the search.

@@ -110,7 +110,8 @@ pub fn Search.maximize(
     }
 
     @fill_levels(edit flow, proof_only(sink), is_sink)
-    if @has_gone_far() and flow.ends.last() is some(goal) {
+    has_more = flow.value < flow.network.degrees[flow.source]
+    if has_more and @has_gone_far() and flow.ends.last() is some(goal) {
       effort = @fronts[from_source].arc_count + @fronts[from_sink].arc_count
       @descent.send(@arcs, edit flow, goal, effort, is_sink)
     }
