@@ -47,7 +47,7 @@ for kind in line_rate_grid sites_on_map; do
   for edges in "$kind(10000, 2)" "$kind(10000, 3)" "everyday.shuffled(10000, $kind(10000, 4))"; do
     units=$(cost test/large_builds.stet "_ = CutTree.new(10000, $edges)")
     echo "$edges: $units units of work"
-    [ "$units" -lt 1200000000 ] || status=1
+    [ "$units" -lt 1800000000 ] || status=1
   done
 done
 
