@@ -1,6 +1,6 @@
 // Large networks of kinds that designers really have, and that are easy to be slow on.
 import random
-import ../weakcut { Edge }
+import ../weakcut { Edge, Offer }
 
 // Numbers that are easy to draw again in another language. The seed has to be above 0.
 pub data Draws { last: Int }
@@ -17,6 +17,30 @@ pub fn shuffled(node_count: Size, edges: [Edge]) -> List<Edge> {
   var renamed = edges.map(edge => Edge { ..edge, a: names[edge.a], b: names[edge.b] })
   rng.shuffle(edit renamed)
   renamed
+}
+
+// The first nodes are hubs in a full mesh, and each site is on two of them. The capacities are in
+// bits per second.
+pub fn sites_on_two_hubs(node_count: Size, hub_count: Size, seed: Int) -> List<Edge> {
+  var draws = Draws { last: seed }, edges = List<Edge>()
+  for a in 0..node_count {
+    for b in 0..min(a, hub_count) {
+      if a >= hub_count and b != a % hub_count and b != (a + 1) % hub_count { continue }
+      edges.push(Edge { a, b, capacity: 1_000_000_000 * (1 + draws.below(100)) })
+    }
+  }
+
+  edges
+}
+
+// An offer to widen each edge by up to 100 times, at a price from 1 to the dearest.
+pub fn offers_on(edges: [Edge], dearest: Int) -> List<Offer> {
+  var rng = random.new(1)
+  List.filled_by(edges.size, at => Offer {
+    work: :widen(at),
+    price: rng.between(1, dearest),
+    limit: 100 * edges[at].capacity,
+  })
 }
 
 // A square grid, whose capacities are those at which real links are sold.
