@@ -1,6 +1,7 @@
 #!/bin/sh
-# Checks that the work of building a tree, and of a cut among dark edges, keeps in step with the
-# network's size. It counts work and doesn't time it, so a busy machine can't change the verdict.
+# Checks that the work of building a tree, of a cut among dark edges and of a plan for two hubs keeps
+# in step with the network's size. It counts work and doesn't time it, so a busy machine can't change
+# the verdict.
 set -e
 
 # The work of some code, which is run in the file $1.
@@ -13,11 +14,17 @@ cost() {
 work() { cost weakcut.stet "node_count = $1; _ = tree_of(shapes.$2)$3"; }
 
 # Four times the nodes take 4 times the work if it's linear, and 16 times if it's quadratic.
-check() {
-  small=$(work 2000 "$1" "$2")
-  large=$(work 8000 "$1" "$2")
-  echo "$1$2: $small units of work for 2,000 nodes, and $large for 8,000"
-  [ "$large" -lt $((6 * small)) ] || status=1
+compare() {
+  echo "$1: $2 units of work for 2,000 nodes, and $3 for 8,000"
+  [ "$3" -lt $((6 * $2)) ] || status=1
+}
+
+check() { compare "$1$2" "$(work 2000 "$1" "$2")" "$(work 8000 "$1" "$2")"; }
+
+# The work of the call $4 for $1 nodes on $2 hubs, with prices from 1 to $3.
+plan_work() {
+  setup="edges = sites_on_two_hubs($1, $2, 2); offers = offers_on(edges, $3)"
+  cost test/large_plans.stet "$setup; tree = CutTree.new($1, edges); _ = tree.$4"
 }
 
 status=0
@@ -40,6 +47,17 @@ done
 
 check "planned_sites(node_count)" ".cut(0, 1)"
 check "planned_sites(node_count)" ".weakest_cut()"
+
+for hubs in 3 4 6; do
+  for dearest in 1 100; do
+    pair="0, $((hubs / 2))"
+    for call in "plan_for_budget($pair, offers, 0)" \
+      "plan_for_target($pair, offers, 2 * tree.strength($pair))"; do
+      compare "$hubs hubs, prices to $dearest, $call" \
+        "$(plan_work 2000 $hubs $dearest "$call")" "$(plan_work 8000 $hubs $dearest "$call")"
+    done
+  done
+done
 
 # On a grid or a map, each flow has to spread out before it finds its sinks. That's more work for
 # each node, but it mustn't depend much on the draw or the numbering.
