@@ -26,6 +26,10 @@ const prohibitive = Cost { price: 1 << 120, units: 0 }
 // How many arcs are compared before the best of them is taken.
 const block_size = 64
 
+// How many blocks are tried in order before it looks further off, and how many far ones it recalls.
+const nearby_blocks = 8
+const most_fruitful = 16
+
 pub type Simplex {
   arcs: List<Arc> = [],
   // The arcs before this one hang each node from the root to begin with, and never carry anything.
@@ -37,13 +41,15 @@ pub type Simplex {
   // This counts the tree's changes. Paths to the root are only worked out again when they're
   // needed.
   version: Int = 0,
-  next_arc: Size,
+  next_block: Size = 0,
+  // The far blocks where savings have been found, with the latest last.
+  fruitful: List<Size> = [],
   // This is only here to save allocating a list for each path.
   path: List<Size> = [],
 }
 
 pub fn Simplex.new(node_count: Size, source: Size, sink: Size) -> Simplex {
-  var simplex = Simplex { detours: 2 * node_count, next_arc: 2 * node_count }
+  var simplex = Simplex { detours: 2 * node_count }
   for node in 0..node_count {
     up = simplex.add(node, node_count, 1, 0, free)
     simplex.nodes.push(Node { up })
@@ -102,19 +108,49 @@ fn Simplex.refresh(edit self, start: Size) {
 
 fn Simplex.parent(self, node: Size) -> Size { @arcs[@nodes[node].up].to }
 
-// An arc with room whose cycle saves money, if there is one. It goes on from where it last stopped.
+// An arc with room whose cycle saves money, if there is one.
+//
+// The next blocks in order are the cheapest to try. But among hubs, each pivot can move the savings
+// to the sites of another pair of hubs, whose arcs are all together and far away. So it then tries
+// where it found some before, and last, all the blocks in an order that soon samples each stretch.
 fn Simplex.saving_arc(edit self) -> Size? {
-  var best: Size? = none, least = free
-  for tried in 1..=@arcs.size - @detours {
-    at = @next_arc
-    @next_arc = if at + 1 == @arcs.size { @detours } else { at + 1 }
-    if @arcs[at].room > 0 {
-      fall = @to_root(@arcs[at].from).minus(@to_root(@arcs[at].to))
-      around = @arcs[at].cost.minus(fall)
-      if around.is_below(least) { (best, least) = (at, around) }
-    }
+  block_count = (@arcs.size - @detours).ceil_div(block_size)
+  for _ in 0..min(nearby_blocks, block_count) {
+    block = @next_block
+    @next_block = (block + 1) % block_count
+    if @best_in(block) is some(arc) { return arc }
+  }
 
-    if tried % block_size == 0 and best is not none { break }
+  for at in reverse 0..@fruitful.size {
+    arc = @best_in(@fruitful[at]) else continue
+    @fruitful.push(@fruitful.remove(at))
+    return arc
+  }
+
+  // A leap by the golden ratio spreads out best, and one with no common factor misses no block.
+  var leap = block_count * 5 / 13, block = @next_block
+  while leap.gcd(block_count) > 1 { leap += 1 }
+  for _ in 0..block_count {
+    block = (block + leap) % block_count
+    arc = @best_in(block) else continue
+    @next_block = (block + 1) % block_count
+    @fruitful.push(block)
+    if @fruitful.size > most_fruitful { _ = @fruitful.remove(0) }
+    return arc
+  }
+
+  none
+}
+
+// The arc in a block whose cycle saves the most for each unit, if any saves anything.
+fn Simplex.best_in(edit self, block: Size) -> Size? {
+  var best: Size? = none, least = free
+  start = @detours + block * block_size
+  for at in start..min(start + block_size, @arcs.size) {
+    if @arcs[at].room == 0 { continue }
+    fall = @to_root(@arcs[at].from).minus(@to_root(@arcs[at].to))
+    around = @arcs[at].cost.minus(fall)
+    if around.is_below(least) { (best, least) = (at, around) }
   }
 
   best
