@@ -101,9 +101,10 @@ pub fn for_budget(market: Market, a: Size, b: Size, current: Int, budget: Int) -
     invariant not can_afford(market.network.edges, market.offers, a, b, high + 1, budget)
     decreases high - low
 
-    // A guess at most doubles the strength, since a flow far beyond the budget can take much
-    // longer.
-    guess = low + 1 + min((high - low - 1) / 2, low)
+    // A flow far beyond the budget can take much longer. So a guess at most doubles the strength,
+    // and adds no more than a few times what the budget is known to buy.
+    step = min((high - low - 1) / 2, low)
+    guess = low + 1 + if step / 16 > low - current { 16 * (low - current) } else { step }
     price = market.price_of(cheapest(market, costs, edit router, a, b, guess))
     if price is some(total) and total <= budget { low = guess } else { high = guess - 1 }
   }
