@@ -1,12 +1,13 @@
 // Finds weakest cuts between pairs of nodes, and uses each to make the later ones quicker.
 
 import ./districts { Districts }
-import ./flow { Flow, blocked_cut_is_within, encloses, is_within_degree, no_cut_is_below }
+import ./flow { Flow, blocked_cut_is_within, is_within_degree, no_cuts_are_below }
 import ./links { Link }
 import ./network { Network }
 import ./search { Search }
-import ./splits { are_together, capacity_across, holds, separates, side_of }
+import ./splits { are_together, capacity_across, holds, is_inside, side_of }
 import ./ties { Ties }
+import ./uncrossing { holds_alone, holds_within, is_weakest, is_weakest_between }
 
 // The nodes on one side of a cut, which is usually the smaller, and the most that can cross it.
 pub data Parting { side: List<Size>, strength: Int }
@@ -38,9 +39,7 @@ pub fn Cutter.new(network: Network) -> Cutter {
 
 pub fn Cutter.weakest(edit self, source: Size, sink: Size) -> Parting {
   proved require source < @network.node_count() and sink < @network.node_count() and source != sink
-  claim identical(@network, old @network)
-  claim result.parts(@network, source, sink)
-    and holds(@network.edges, source, sink, result.strength)
+  claim identical(@network, old @network) and result.is_weakest(@network, source, sink)
   claim never panics
   claim terminates
 
@@ -48,6 +47,10 @@ pub fn Cutter.weakest(edit self, source: Size, sink: Size) -> Parting {
     @weakest_within(district, source, sink)
   } else {
     @weakest_anywhere(source, sink)
+  }
+
+  prove is_weakest(@network, side_of(found.side, @network.node_count())) by {
+    is_weakest_between(@network, side_of(found.side, @network.node_count()), source, sink)
   }
 
   @ties.add(Link { a: source, b: sink, strength: found.strength })
@@ -59,6 +62,11 @@ pub fn Cutter.weakest(edit self, source: Size, sink: Size) -> Parting {
 // so most flows can end a few edges away. That strength isn't known yet, and may be far below the
 // source's degree. So a first flow ends at any tied node, and its cut says what's enough.
 fn Cutter.weakest_anywhere(edit self, source: Size, sink: Size) -> Parting {
+  proved require source < @network.node_count() and sink < @network.node_count() and source != sink
+  claim identical(@network, old @network) and result.is_weakest(@network, source, sink)
+  claim never panics
+  claim terminates
+
   first = @fill(source, sink, 1, none)
   if @has_reached(sink) { return first }
   weaker(first, @fill(source, sink, first.strength, none))
@@ -67,34 +75,76 @@ fn Cutter.weakest_anywhere(edit self, source: Size, sink: Size) -> Parting {
 // What's outside the district is either all on the sink's side or all on the source's, and each of
 // those takes a flow that stops at the district's border.
 fn Cutter.weakest_within(edit self, district: Size, source: Size, sink: Size) -> Parting {
+  spec inside = (old @districts).side(district)
+
+  proved require source < @network.node_count() and sink < @network.node_count() and source != sink
+  proved require is_inside(inside, source)
+    and is_inside(inside, sink)
+    and is_weakest(@network, inside)
+  claim identical(@network, old @network) and result.is_weakest(@network, source, sink)
+  claim never panics
+  claim terminates
+
   first = @fill(source, sink, @network.degrees[source], district)
   if @has_reached(sink) { return first }
-  weaker(first, @fill(sink, source, @network.degrees[sink], district))
+  second = @fill(sink, source, @network.degrees[sink], district)
+  proof holds_within(@network, inside, source, sink, min(first.strength, second.strength))
+  weaker(first, second)
 }
 
 // Sends all that it can from the source to the nodes that are tied to the sink at a threshold, and
 // to those outside the district, if there is one.
 fn Cutter.fill(edit self, source: Size, sink: Size, threshold: Int, district: Size?) -> Parting {
+  proved require source < @network.node_count() and sink < @network.node_count() and source != sink
+  claim identical(@network, old @network) and identical(@districts, old @districts)
+  claim result.parts(@network, source, sink) and result.strength <= @network.degrees[source]
+  claim @flow.source == source and @flow.value == result.strength
+  claim if district is some(at) {
+    holds_alone(@network, @districts.side(at), source, sink, min(result.strength, threshold))
+  } else {
+    holds(@network.edges, source, sink, min(result.strength, threshold))
+  }
+
+  claim never panics
+  claim terminates
+
   leader = @ties.leader(sink, threshold)
   @flow.restart(source)
   side = @search.maximize(edit @flow, sink, node => {
-    is_outside = district is some(at) and not @districts.has(at, node)
+    is_outside = district is some(at) and @districts.excludes(at, node)
     node != source and (is_outside or @ties.leader(node, threshold) == leader)
   })
 
+  proof is_within_degree(@flow)
+  proof blocked_cut_is_within(@flow, side)
+  prove every end in @flow.ends {
+    holds(@network.edges, end, sink, threshold)
+      or (district is some(at) and not is_inside(@districts.side(at), end))
+  }
+
+  proof no_cuts_are_below(@flow)
   Parting { side, strength: @flow.value }
 }
 
 // Whether the flow ends only at nodes that are tied to the sink by as much as its value.
 fn Cutter.has_reached(self, sink: Size) -> Bool {
   claim if result { holds(@network.edges, @flow.source, sink, @flow.value) }
+  claim never panics
+  claim terminates
 
+  // A split either has all the flow's ends on the sink's side, or cuts one off from the sink.
+  proof no_cuts_are_below(@flow)
   leader = @ties.leader(sink, @flow.value)
   @flow.ends.all(end => @ties.leader(end, @flow.value) == leader)
 }
 
 fn weaker(take first: Parting, take second: Parting) -> Parting {
   if second.strength < first.strength { second } else { first }
+}
+
+// This separates a from b, and its strength is theirs.
+pub spec fn Parting.is_weakest(self, network: Network, a: Int, b: Int) -> Bool {
+  @parts(network, a, b) and holds(network.edges, a, b, @strength)
 }
 
 // This separates a from b, and has no more capacity than it states.

@@ -7,7 +7,7 @@
 //
 // It gives up when that stops paying, and promises nothing about how much it sends.
 
-import ./arcs { Arc, Arcs, fill, is_path, node_at }
+import ./arcs { Arc, Arcs, fill, node_at }
 import ./flow { Flow }
 
 // The difference in height between neighbors, to begin with. A node is raised by 1.
@@ -19,17 +19,22 @@ const headroom = 20 * slope
 const unsurveyed = 0
 
 pub type Descent {
-  heights: List<Size>,
+  heights: List<Int>,
   // The nodes that have been given a height, so that clearing doesn't visit the others.
   touched: List<Size> = [],
   // The height of all the nodes that are unsurveyed.
-  rim: Size = 0,
+  rim: Int = 0,
 }
   claim every node in @touched { node < @heights.size }
+  claim 0 <= @rim <= 1 << 60
 
 pub fn Descent.new(node_count: Size) -> Descent {
-  Descent { heights: List.filled(node_count, Size(unsurveyed)) }
+  claim result.node_count() == node_count
+
+  Descent { heights: List.filled(node_count, unsurveyed) }
 }
+
+pub fn Descent.node_count(self) -> Size { @heights.size }
 
 // Adds paths that head for the goal, and end at the first sink that they meet. Its work is in
 // proportion to `effort`, which is a number of arcs.
@@ -41,13 +46,30 @@ pub fn Descent.send(
   effort: Int,
   is_sink: fn(Size) -> Bool,
 ) {
+  proved require @can_search(arcs, flow) and goal < @node_count() and 0 <= effort <= 1 << 57
+  proved require not is_sink(flow.source)
+  claim @node_count() == (old self).node_count()
+  claim flow.source == old flow.source and identical(flow.network, old flow.network)
+  claim flow.value >= old flow.value
+  claim every end in flow.ends { (old flow.ends).has(end) or is_sink(end) }
+  claim never panics
+  claim terminates
+
   if not @survey(arcs, flow, goal, 8 * effort) { return }
   var path = List<Arc>(), edges = List<Size>()
 
   // No one path is worth more work than another round of the search.
   var work_left = 16 * effort, patience = effort
   while work_left > 0 and patience > 0 {
+    invariant @node_count() == (old self).node_count() and flow.value >= old flow.value
+    invariant flow.source == old flow.source and identical(flow.network, old flow.network)
+    invariant every end in flow.ends { (old flow.ends).has(end) or is_sink(end) }
+    invariant @descends(path, flow)
+    invariant every arc in path { arc.room(flow) > 0 }
+    decreases work_left
+
     node = path.last()?.to else flow.source
+    prove node == node_at(path, flow.source, path.size) and node < @node_count()
     if is_sink(node) {
       work_left -= path.size
       patience = effort
@@ -58,7 +80,11 @@ pub fn Descent.send(
     work_left -= arcs.count_at(node) + 1
     patience -= arcs.count_at(node) + 1
     if @step_down(arcs, flow, node) is some(arc) {
+      spec before = path
       path.push(arc)
+      prove every step in 0..=before.size {
+        node_at(path, flow.source, step) == node_at(before, flow.source, step)
+      }
     } else if path.pop() is none and @height(node) >= @rim + headroom {
       return
     }
@@ -68,18 +94,28 @@ pub fn Descent.send(
 // Gives heights to the nodes that can pass flow to the goal, out as far as the source. It returns
 // false if that would take more than a limit on the number of arcs.
 fn Descent.survey(edit self, arcs: Arcs, flow: Flow, goal: Size, limit: Int) -> Bool {
+  proved require @can_search(arcs, flow) and goal < @node_count() and 0 <= limit <= 1 << 60
+  claim @node_count() == (old self).node_count()
+  claim never panics
+  claim terminates
+
   for node in @touched { @heights[node] = unsurveyed }
   @touched.clear()
   @set_height(goal, 1)
 
-  var next = 0, work = 0
+  // The nodes before `level_end` are lower than `height`, and those that they reach are given it.
+  var next = 0, level_end = 0, height = 1, work = 0
   while @heights[flow.source] == unsurveyed {
+    invariant @node_count() == (old self).node_count()
+    invariant 0 <= next <= 1 << 56 and 0 <= height <= 1 + slope * next and 0 <= work <= limit
+    decreases limit - work
+
     node = @touched.get(next) else return false
+    if next == level_end { (level_end, height) = (@touched.size, height + slope) }
     next += 1
     work += arcs.count_at(node) + 1
     if work > limit { return false }
 
-    height = @heights[node] + slope
     for arc in arcs.all[arcs.starts[node]..arcs.starts[node + 1]] {
       if @heights[arc.to] == unsurveyed and -arc.carried(flow) < arc.capacity {
         @set_height(arc.to, height)
@@ -87,15 +123,33 @@ fn Descent.survey(edit self, arcs: Arcs, flow: Flow, goal: Size, limit: Int) -> 
     }
   }
 
-  @rim = @heights[flow.source] + slope
+  @rim = height + slope
   true
 }
 
 // The roomiest arc that leads down from a node. If there's none, the node is raised.
 fn Descent.step_down(edit self, arcs: Arcs, flow: Flow, node: Size) -> Arc? {
+  proved require @can_search(arcs, flow) and node < @node_count()
+  claim @node_count() == (old self).node_count()
+  claim every other in 0..@node_count() {
+    (other == node and result is none) or @level(other) == (old self).level(other)
+  }
+
+  claim if result is some(arc) {
+    arc.is_from(flow.network.edges, node) and arc.room(flow) > 0 and @level(arc.to) < @level(node)
+  }
+
+  claim never panics
+
   height = @height(node)
   var best = 0, most_room = 0, lowest = @rim + headroom - 1
   for position in arcs.starts[node]..arcs.starts[node + 1] {
+    invariant lowest < @rim + headroom and most_room >= 0
+    invariant most_room == 0
+      or (arcs.starts[node] <= best < position
+        and arcs.all[best].room(flow) > 0
+        and @level(arcs.all[best].to) < height)
+
     arc = arcs.all[position]
     room = arc.room_up_to(Int.max_value(), flow)
     below = @height(arc.to)
@@ -110,11 +164,35 @@ fn Descent.step_down(edit self, arcs: Arcs, flow: Flow, node: Size) -> Arc? {
   none
 }
 
-fn Descent.height(self, node: Size) -> Size {
+fn Descent.height(self, node: Size) -> Int {
   if @heights[node] == unsurveyed { @rim } else { @heights[node] }
 }
 
-fn Descent.set_height(edit self, node: Size, height: Size) {
+fn Descent.set_height(edit self, node: Size, height: Int) {
   if @heights[node] == unsurveyed { @touched.push(node) }
   @heights[node] = height
+}
+
+spec fn Descent.can_search(self, arcs: Arcs, flow: Flow) -> Bool {
+  identical(arcs.network, flow.network)
+    and @heights.size == flow.network.degrees.size
+    and flow.source < @heights.size
+}
+
+// A node's height, for any number.
+spec fn Descent.level(self, node: Int) -> Int {
+  height = @heights.get(node) else return 0
+  if height == unsurveyed { @rim } else { height }
+}
+
+// Each arc goes on from the one before it, to a lower node than any so far.
+spec fn Descent.descends(self, path: [Arc], flow: Flow) -> Bool {
+  (every step, arc in path {
+    arc.is_from(flow.network.edges, node_at(path, flow.source, step))
+  })
+    and every later in 0..=path.size {
+      every step in 0..later {
+        @level(node_at(path, flow.source, later)) < @level(node_at(path, flow.source, step))
+      }
+    }
 }

@@ -4,7 +4,7 @@
 
 import ./arcs { Arcs }
 import ./network { Network }
-import ./splits { side_of }
+import ./splits { is_inside, side_of }
 import ./uncrossing { is_weakest }
 
 // A search may cover all of a district for each of its nodes, so a large one would cost too much,
@@ -66,13 +66,13 @@ pub fn Districts.add(edit self, arcs: Arcs, node: Size, parent: Size, side: [Siz
   @found.push(District { nodes: copy side, arc_count })
 }
 
-// A district that has both a node and its parent, if one is known. `has` answers for it until
+// A district that has both a node and its parent, if one is known. `excludes` answers for it until
 // another is entered.
 pub fn Districts.enter(edit self, node: Size, parent: Size) -> Size? {
   proved require node < @network.node_count() and parent < @network.node_count()
   claim identical(@network, old @network)
   claim if result is some(at) {
-    @has(at, node) and @has(at, parent) and is_weakest(@network, @side(at))
+    is_inside(@side(at), node) and is_inside(@side(at), parent) and is_weakest(@network, @side(at))
   }
 
   claim never panics
@@ -81,14 +81,16 @@ pub fn Districts.enter(edit self, node: Size, parent: Size) -> Size? {
   for other in @found[at].nodes { @marks[other] = at }
 
   prove @side(at) == side_of(@found[at].nodes, @marks.size)
-  if @has(at, node) and @has(at, parent) { at } else { none }
+  if @excludes(at, node) or @excludes(at, parent) { none } else { at }
 }
 
-pub fn Districts.has(self, district: Size, node: Size) -> Bool {
-  node < @marks.size and @marks[node] == district
+pub fn Districts.excludes(self, district: Size, node: Size) -> Bool {
+  claim result == (node < @network.node_count() and not is_inside(@side(district), node))
+
+  node < @marks.size and @marks[node] != district
 }
 
-// The split that has just the nodes that `has` accepts inside.
+// The split that has just the nodes that aren't excluded inside.
 pub spec fn Districts.side(self, district: Size) -> [Bool] {
   claim result.size == @marks.size
   claim every node, flag in result { flag == (@marks[node] == district) }

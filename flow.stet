@@ -22,7 +22,7 @@ pub type Flow {
     if encloses(side, @source, @ends) { leaving(@network.edges, @carried, side, @source) == @value }
   }
   claim every side: List<Bool> { leaving(@network.edges, @carried, side, @source) <= @value }
-  claim not @ends.has(@source)
+  claim not @ends.has(@source) and every end in @ends { end < @network.node_count() }
   claim @value > 0 or (@value == 0 and every amount in @carried { amount == 0 })
 
 // An empty flow out of node 0.
@@ -70,7 +70,7 @@ pub fn Flow.send(edit self, path: [Size], amount: Int) {
   var node = @source
   for step, at in path {
     invariant node == end_of(@network.edges, @source, path[..step])
-    invariant fits(@network.edges, @carried)
+    invariant node < @network.node_count() and fits(@network.edges, @carried)
     invariant every other, sent in @carried {
       path[..step].has(other) or sent == (old @carried)[other]
     }
@@ -114,11 +114,21 @@ pub fn Flow.send(edit self, path: [Size], amount: Int) {
 }
 
 // All of a flow has to cross any split that has its source on one side and its ends on the other.
-pub proof fn no_cut_is_below(flow: Flow, side: List<Bool>) {
+proof fn no_cut_is_below(flow: Flow, side: List<Bool>) {
   require side.size <= Size.max_items(), encloses(side, flow.source, flow.ends)
   claim capacity_across(flow.network.edges, side) >= flow.value
 
   leaving_fits(flow.network.edges, flow.carried, side, flow.source)
+}
+
+pub proof fn no_cuts_are_below(flow: Flow) {
+  claim every side: List<Bool> {
+    if encloses(side, flow.source, flow.ends) {
+      capacity_across(flow.network.edges, side) >= flow.value
+    }
+  } by {
+    if encloses(side, flow.source, flow.ends) { no_cut_is_below(flow, side) }
+  }
 }
 
 // No more can leave a node than its own edges hold.

@@ -63,8 +63,9 @@ pub fn find_links(network: Network) -> Links {
     }
 
     node = order[turn]
-    found = cutter.weakest(layout.places[node], layout.places[links.parents.of(node)])
-    Parting { side, strength } = layout.restored(found)
+    parent = links.parents.of(node)
+    found = cutter.weakest(layout.places[node], layout.places[parent])
+    Parting { side, strength } = layout.restored(found, proof_only(node), proof_only(parent))
     spec before = links
     links.split(node, strength, side)
     proof stays_a_tree(before.parents.all(), root, node, side, links.parents.all())

@@ -172,7 +172,11 @@ fn bottleneck(network: Network, a: Size, b: Size) -> Bottleneck {
   found = cutter.weakest(a, b)
   has_a = found.side.has(a)
   var side = List.filled(network.node_count(), not has_a)
-  for node in found.side { side[node] = has_a }
+  for at, node in found.side {
+    invariant every other, flag in side { flag == (found.side[..at].has(other) == has_a) }
+
+    side[node] = has_a
+  }
 
   prove every edge in network.edges {
     separates(side, edge.a, edge.b)

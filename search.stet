@@ -34,6 +34,7 @@ pub type Search {
   descent: Descent,
 }
   claim @levels.size == @arcs.network.node_count() and @next_arcs.size == @levels.size
+  claim @descent.node_count() == @levels.size
   claim @fronts[from_source].sign == 1 and @fronts[from_sink].sign == -1
   claim @fronts[from_source].agrees_with(@levels, @arcs.starts)
     and @fronts[from_sink].agrees_with(@levels, @arcs.starts)
@@ -112,8 +113,7 @@ pub fn Search.maximize(
     @fill_levels(edit flow, proof_only(sink), is_sink)
     has_more = flow.value < flow.network.degrees[flow.source]
     if has_more and @has_gone_far() and flow.ends.last() is some(goal) {
-      effort = @fronts[from_source].arc_count + @fronts[from_sink].arc_count
-      @descent.send(@arcs, edit flow, goal, effort, is_sink)
+      @descent.send(@arcs, edit flow, goal, @arc_count(), is_sink)
     }
   }
 }
@@ -121,13 +121,22 @@ pub fn Search.maximize(
 // Whether the round has covered a large area in many thin levels, as on a grid or a map. Among hubs
 // or random edges, most of a front's arcs are at its last level, and a few rounds are enough.
 fn Search.has_gone_far(self) -> Bool {
-  var all = 0, unfollowed = 0
+  claim never panics
+
+  if @arc_count() <= 2000 { return false }
+  var unfollowed = 0
   for front in @fronts {
-    all += front.arc_count
-    for node in front.nodes[front.next..] { unfollowed += @arcs.count_at(node) }
+    for node in front.nodes[front.next..] {
+      unfollowed += @arcs.count_at(node)
+      if unfollowed >= @arc_count() / 4 { return false }
+    }
   }
 
-  all > 2000 and unfollowed < all / 4
+  true
+}
+
+fn Search.arc_count(self) -> Int {
+  @fronts[from_source].arc_count + @fronts[from_sink].arc_count
 }
 
 // Forgets the nodes that have been reached, in time that doesn't depend on the others.

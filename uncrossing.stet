@@ -25,6 +25,53 @@ pub spec fn is_weakest(network: Network, side: [Bool]) -> Bool {
   }
 }
 
+pub proof fn is_weakest_between(network: Network, side: [Bool], a: Int, b: Int) {
+  require 0 <= a < network.node_count(), 0 <= b < network.node_count(), separates(side, a, b)
+  require holds(network.edges, a, b, capacity_across(network.edges, side))
+  claim is_weakest(network, side)
+}
+
+// No split has less capacity than this if it separates a from b and from all that's not inside.
+pub spec fn holds_alone(network: Network, inside: [Bool], a: Int, b: Int, strength: Int) -> Bool {
+  every side: List<Bool> {
+    if separates(side, a, b) and every node in 0..network.degrees.size {
+      is_inside(inside, node) or separates(side, a, node)
+    } {
+      capacity_across(network.edges, side) >= strength
+    }
+  }
+}
+
+// For two nodes inside a weakest cut, all that's outside it can be moved to one side at no cost.
+pub proof fn holds_within(network: Network, inside: [Bool], a: Int, b: Int, strength: Int) {
+  require 0 <= a < network.node_count(), 0 <= b < network.node_count()
+  require is_inside(inside, a), is_inside(inside, b), is_weakest(network, inside)
+  require holds_alone(network, inside, a, b, strength), holds_alone(network, inside, b, a, strength)
+  claim holds(network.edges, a, b, strength)
+
+  prove every near in 0..network.node_count() {
+    every far in 0..network.node_count() {
+      every side: List<Bool> {
+        if is_inside(inside, near)
+            and not is_inside(inside, far)
+            and holds(network.edges, near, far, capacity_across(network.edges, inside))
+            and separates(side, a, b) {
+          capacity_across(network.edges, side) >= strength
+        }
+      }
+    }
+  } by {
+    moving_is_free(network, side, inside, near, far)
+    even = moved(network.node_count(), side, inside, far)
+    prove separates(even, a, b)
+    prove every node in 0..network.node_count() {
+      is_inside(inside, node) or not separates(even, far, node)
+    }
+
+    prove capacity_across(network.edges, even) >= strength by { cases separates(even, a, far) }
+  }
+}
+
 // Each link that has others below it stands for a weakest cut between its ends.
 pub spec fn has_weakest_branches(edges: [Edge], parents: [Size], strengths: [Int]) -> Bool {
   strengths.size == parents.size and every link, parent in parents {
