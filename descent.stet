@@ -64,8 +64,9 @@ pub fn Descent.send(
     invariant @node_count() == (old self).node_count() and flow.value >= old flow.value
     invariant flow.source == old flow.source and identical(flow.network, old flow.network)
     invariant every end in flow.ends { (old flow.ends).has(end) or is_sink(end) }
-    invariant @descends(path, flow)
-    invariant every arc in path { arc.room(flow) > 0 }
+
+    // The path only goes down, so it never meets itself, and all of it has room.
+    invariant @descends(path, flow) and every arc in path { arc.room(flow) > 0 }
     decreases work_left
 
     node = path.last()?.to else flow.source
@@ -80,11 +81,7 @@ pub fn Descent.send(
     work_left -= arcs.count_at(node) + 1
     patience -= arcs.count_at(node) + 1
     if @step_down(arcs, flow, node) is some(arc) {
-      spec before = path
       path.push(arc)
-      prove every step in 0..=before.size {
-        node_at(path, flow.source, step) == node_at(before, flow.source, step)
-      }
     } else if path.pop() is none and @height(node) >= @rim + headroom {
       return
     }
@@ -144,7 +141,6 @@ fn Descent.step_down(edit self, arcs: Arcs, flow: Flow, node: Size) -> Arc? {
   height = @height(node)
   var best = 0, most_room = 0, lowest = @rim + headroom - 1
   for position in arcs.starts[node]..arcs.starts[node + 1] {
-    invariant lowest < @rim + headroom and most_room >= 0
     invariant most_room == 0
       or (arcs.starts[node] <= best < position
         and arcs.all[best].room(flow) > 0

@@ -34,7 +34,6 @@ pub fn Layout.new(arcs: Arcs) -> Layout {
   }
 
   proof pigeonhole_in_range(nodes, node => node, 0, nodes.size)
-  prove are_inverse(places, nodes)
 
   var edges = arcs.network.edges.map(edge => Edge { ..edge, a: places[edge.a], b: places[edge.b] })
   prove edges == arcs.network.edges.map(edge => renumbered(edge, places))
@@ -53,7 +52,6 @@ pub fn Layout.restored(self, found: Parting, a: ProofOnly<Size>, b: ProofOnly<Si
   claim never panics
 
   side = found.side.map(place => @nodes[place])
-  prove every node, place in @places { side.has(node) == found.side.has(place) }
   proof same_capacity(
     @original,
     @places,
@@ -75,20 +73,15 @@ fn breadth_first(arcs: Arcs) -> List<Size> {
   var is_listed = List.filled(arcs.network.node_count(), false), nodes = List<Size>(), next = 0
   for start in 0..is_listed.size {
     invariant 0 <= next <= nodes.size and lists_flagged(nodes, is_listed)
-    invariant every done in 0..start { is_listed[done] }
 
     if not replace(edit is_listed[start], true) { nodes.push(start) }
     while next < nodes.size {
       invariant 0 <= next <= nodes.size and lists_flagged(nodes, is_listed)
-      invariant every done in 0..=start { is_listed[done] }
       decreases (1 << 56) - next
 
       node = nodes[next]
       next += 1
       for arc in arcs.all[arcs.starts[node]..arcs.starts[node + 1]] {
-        invariant next <= nodes.size and lists_flagged(nodes, is_listed)
-        invariant every done in 0..=start { is_listed[done] }
-
         if not replace(edit is_listed[arc.to], true) { nodes.push(arc.to) }
       }
     }

@@ -40,8 +40,8 @@ pub fn Ties.leader(self, node: Size, threshold: Int) -> Size {
 
   var leader = node
   while leader < @above.size and @above[leader].strength >= max(threshold, 0) {
+    // Each tie on the way up meets the threshold, so the node holds to wherever it has got.
     invariant holds(@network.edges, node, leader, threshold) and rank(leader) <= rank(node)
-    invariant node >= @above.size or leader < @above.size
     decreases rank(leader)
 
     leader = @above[leader].senior

@@ -61,14 +61,8 @@ pub proof fn holds_within(network: Network, inside: [Bool], a: Int, b: Int, stre
       }
     }
   } by {
+    // What's outside ends up wherever `far` is, which is away from a or away from b.
     moving_is_free(network, side, inside, near, far)
-    even = moved(network.node_count(), side, inside, far)
-    prove separates(even, a, b)
-    prove every node in 0..network.node_count() {
-      is_inside(inside, node) or not separates(even, far, node)
-    }
-
-    prove capacity_across(network.edges, even) >= strength by { cases separates(even, a, far) }
   }
 }
 

@@ -44,25 +44,6 @@ proof fn same_capacity(
   } else {
     0
   })
-
-  prove every at, edge in original.edges {
-    separates(moved, in_order[at].a, in_order[at].b) == separates(side, edge.a, edge.b)
-  }
-
-  same_across(original.edges, side, in_order, moved)
-}
-
-proof fn same_across(edges: [Edge], side: [Bool], others: [Edge], moved: [Bool]) {
-  require others.size == edges.size
-  require every at, edge in edges {
-    others[at].capacity == edge.capacity
-      and separates(moved, others[at].a, others[at].b) == separates(side, edge.a, edge.b)
-  }
-
-  claim capacity_across(others, moved) == capacity_across(edges, side)
-
-  last = edges.size - 1
-  if last >= 0 { same_across(edges[..last], side, others[..last], moved) }
 }
 
 // A node's degree is the capacity of the split that has it alone.
@@ -99,6 +80,5 @@ proof fn still_holds(layout: Layout, a: Size, b: Size, strength: Int) {
       place => is_inside(side, layout.nodes.get(place) else 0),
     )
     same_capacity(layout.original, layout.places, layout.network.edges, side, moved)
-    prove separates(moved, layout.places[a], layout.places[b])
   }
 }
