@@ -9,7 +9,7 @@ import ./uncrossing { is_weakest }
 
 // A search may cover all of a district for each of its nodes, so a large one would cost too much,
 // and so would one with a hub.
-const most_arcs = 1000
+const most_arcs = 500
 
 type District { nodes: List<Size>, arc_count: Int }
 
