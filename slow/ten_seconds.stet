@@ -1,0 +1,36 @@
+// Checks that everyday networks of 100,000 nodes each build in 10 seconds, with other draws and
+// numberings than the tests have. It takes two minutes, and needs a quiet machine:
+// stet build slow/ten_seconds.stet -o tmp/ten_seconds && tmp/ten_seconds
+import random
+import ../bench/everyday { line_rate_grid, shuffled, sites_on_map, two_routers }
+import ../weakcut { CutTree, Edge }
+
+const size = 100_000
+
+data Failed { network: Text, reason: Text }
+
+// The strengths of the tree's links, which don't depend on how the nodes are numbered.
+fn strengths_of(network: Str, edges: [Edge]) -> List<Int> {
+  start = Clock.monotonic()
+  tree = CutTree.new(size, edges)
+  taken = Clock.monotonic() - start
+  Console.print("{network}: {taken.ms()} ms")
+  if taken > 10s { fail Failed { network, reason: "it took {taken}" } }
+  tree.links().map(link => link.strength).sorted()
+}
+
+fn check(network: Str, edges: [Edge]) {
+  if strengths_of(network, edges) != strengths_of("{network}, shuffled", shuffled(size, edges)) {
+    fail Failed { network, reason: "its strengths depend on its numbering" }
+  }
+}
+
+fn main() {
+  for seed in 2..=5 {
+    var rng = random.new(seed)
+    between = [10, 100, 1000, 1 << 40][seed - 2]
+    check("two routers {seed}", two_routers(size, between, (_, _) => rng.between(1, 100)))
+    check("grid {seed}", line_rate_grid(size, seed))
+    check("map {seed}", sites_on_map(size, seed))
+  }
+}
