@@ -78,6 +78,9 @@ pub fn Descent.send(
       continue
     }
 
+    // Each step looks at all of a node's arcs, which would be too much work for each of a hub's
+    // paths.
+    if arcs.is_hub(node) { return }
     work_left -= arcs.count_at(node) + 1
     patience -= arcs.count_at(node) + 1
     if @step_down(arcs, flow, node) is some(arc) {
