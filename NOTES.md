@@ -22,6 +22,8 @@
 - All nodes share a group at a threshold of 0 or less, even if nothing connects them.
 - No number stands for an edge that can't fail. So `Int.max_value()` beside any other capacity at the
   same node is refused, even if every strength would fit.
+- A grid at ordinary line rates, sites on a map, and sites with two routers on two hubs each build in
+  10 seconds or less on one core, at 100,000 nodes and however they're numbered.
 - A call has no limit on its time. The builds and plans that README.md lists as slow may stay slow.
 - Parallel edges count separately, in a cut's list too. An edge from a node to itself is allowed,
   is never in a cut, and doesn't count toward the limit on a node's capacities.

@@ -95,31 +95,39 @@ tree doesn't change, so build a new one from the plan's edges.
 | `PlanError.negative_budget` | The budget is below 0. |
 
 ## Speed
-Building takes one maximum flow for each node. That's quick if most of them stay near their source,
+Building takes one or two maximum flows for each node. That's quick if most of them stay near their source,
 which depends on the network's shape and capacities. A strength takes time in proportion to the
 pair's path in the tree, and a cut to the size of the network, however many edges are dark. For
 100,000 nodes and 200,000 edges, a cut takes about 0.5 ms, or up to 50 ms if a dark edge is between
-its sides. These times are for 100,000 nodes on one core, from bench/main.stet:
+its sides. These times are for 100,000 nodes on one core, from bench/main.stet and
+test/large_builds.stet:
 
 | Network | Edges | To build | A strength |
 |-|-:|-:|-:|
 | Each site on two of three hubs | 200,000 | 0.2 s | 0.1 µs |
-| Hubs of many sizes | 200,000 | 1 s | 0.1 µs |
-| A grid, with capacities from 1 to 100 | 200,000 | 3 s | 0.1 µs |
+| Two routers at each site, on two hubs | 150,000 | 0.2 s | 0.1 µs |
+| A random tree | 100,000 | 0.3 s | 0.3 µs |
+| Hubs of many sizes | 200,000 | 1 s | 0.2 µs |
+| A grid, with capacities from 1 to 100 | 200,000 | 2 s | 0.1 µs |
+| Random and sparse | 150,000 | 2 s | 0.1 µs |
 | Random | 500,000 | 3 s | 0.1 µs |
-| Random and sparse | 150,000 | 4 s | 0.1 µs |
-| One long chain of rings | 110,000 | 23 s | 30 µs |
+| A grid, at line rates of 1, 10, 40, 100 and 400 | 200,000 | 5 s | 0.1 µs |
+| Sites on a map, each linked to the seven or so nearby | 350,000 | 7 s | 0.1 µs |
+| One long chain of rings | 110,000 | 17 s | 30 µs |
 
 **Some networks take far longer.** The time can grow with the square or the cube of their size, and
 a build has no limit on it. These are the slow ones that are known:
 
-| Network | Nodes | To build | For twice the nodes |
-|-|-:|-:|-:|
-| A random tree | 200,000 | 11 s | 4 times as long |
-| A chain | 20,000 | 6 s | 4 times |
-| A ring | 20,000 | 19 s | 4 times |
-| A grid, with capacities from 1 to 2^29 | 20,000 | 24 s | over 2 times |
-| A ring whose sites each have a thin edge to one hub | 2,000 | 94 s | 8 times |
+| Network | Nodes | To build |
+|-|-:|-:|
+| A chain | 20,000 | 6 s, and 23 s for twice as many |
+| A ring | 100,000 | 7 s |
+| Metro rings on a core that's a circle of 3,000 sites | 21,000 | 20 s, and 3 s for half as many |
+| A ring whose sites each have a thin edge to one hub | 2,000 | 16 s |
+| 300 hubs in a ring, with each site on two that are neighbors | 20,000 | 50 s |
+| A grid, with capacities from 1 to 2^29 | 20,000 | 5 s |
+| A map like the one above, but at line rates | 100,000 | 22 s |
+| A map that's barely connected, with five edges at a site | 100,000 | 35 s |
 
 A plan for a target takes one cheapest flow, and a budget takes a series of them. bench/plans.stet
 times five networks of 20,000 sites in a meshed core, metro rings and spurs, with an offer on every
@@ -127,12 +135,22 @@ edge and capacities in bits per second:
 
 | The plan | For a target | For a budget |
 |-|-:|-:|
-| Doubles a pair's strength | up to 0.3 s | up to 0.8 s |
-| Multiplies it by 50 | up to 0.5 s | up to 2.5 s |
+| Doubles a pair's strength | up to 0.1 s | up to 0.7 s |
+| Multiplies it by 50 | up to 0.4 s | up to 1.5 s |
 
-**Plans are slower where they buy along very long routes,** and they have no limit on their time
-either. To multiply a strength by 10 across 20,000 nodes, a target takes 7 s on one large grid, and
-about 20 s on one ring or along a chain of new edges. A budget takes two or three times as long.
+Between two hubs, with 20,000 sites that hang directly from them and from up to 140 others, a target
+takes up to 1 s and a budget up to 5 s. Seconds are promised for 20,000 sites and up to 50,000 edges.
+
+**Some plans take longer,** above all where they buy along very long routes, and they have no limit on
+their time either. These are the slow ones that are known:
+
+| The plan | For a target | For a budget |
+|-|-:|-:|
+| Multiplies a strength by 10 across a grid or a ring of 20,000 nodes | 4 s | 13 s |
+| Lights a chain of 20,000 dark edges | 8 s | 18 s |
+| Multiplies a strength by 50 across the ring of 300 hubs | 5 s | 12 s |
+| Multiplies a strength by 50 in a full mesh of 1,000 core sites, with 520,000 edges | 8 s | 38 s |
+| Chooses among 100,000 offers on one edge | | 2 s |
 
 ## What's proved
 A *split* is any way to put the nodes on two sides, and its capacity is that of the edges between them.
@@ -195,12 +213,14 @@ gets the same one of several tied plans as its strength does, the wording of ref
 several faults is named, and the demo.
 
 **Speed is only tested, and on a few shapes.** test/growth.sh checks that the work keeps in step with
-the number of sites, both to build a network whose sites have edges only to its 1 to 30 hubs, and for a
-cut among planned sites. test/large_plans.stet checks that plans take seconds on three networks of
-20,000 sites. Similar networks can take minutes, and REVIEWS.md has some.
+the number of sites: to build a network whose sites, of one router or several, hang from hubs, for a
+plan between two hubs, and for a cut among planned sites. It also limits the work for grids and maps of
+10,000 nodes. test/large_builds.stet times four networks of 100,000 nodes, and test/large_plans.stet
+times plans on five of 20,000. Other shapes can take minutes.
 
 The tests also try the rules above without the claims' definitions. They compare small networks with a
 model that tries every split, and those of up to 500 nodes with plain flows, in six shapes and with
 capacities up to the limit of an Int. Small plans are compared with a model that tries every purchase.
 test/large.stet builds networks of 20,000 nodes.
-slow/importer.sh, which CI doesn't run, adds the package to a new project and proves it there.
+CI doesn't run the two checks in slow/. importer.sh adds the package to a new project and proves it
+there, and ten_seconds.stet holds grids, maps and routers to 10 s with other draws and numberings.
