@@ -43,7 +43,7 @@
 - Asking the hierarchy for the members of a group that it doesn't have is a caller's bug, and panics.
 - A plan for 20,000 sites and up to 50,000 edges, with an offer on every edge, takes seconds at most,
   even with capacities in bits per second. The sites may be in a meshed core, metro rings and spurs, or
-  hang directly from hubs.
+  hang directly from hubs. That promise leaves out the plans that README.md lists as slow.
 - Among equally cheap plans, one with the fewest units in all is taken. If they still tie, any may be
   returned, but always the same one for the same input, which includes the order of the pair. A budget
   gets the very plan that its strength would get as a target.
