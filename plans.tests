@@ -98,6 +98,36 @@ test "case 7: a negative budget is refused, after the pair and the offers" {
   expect tree.plan_for_budget(0, 3, [good], budget) fails PairError.unknown_node(3)
 }
 
+test "of two offers on one edge, the cheaper is bought first" {
+  (tree, offers) = (CutTree.new(2, edges_of([(0, 1, 10)])), [widen(0, 5, 10), widen(0, 2, 3)])
+  expect tree.plan_for_target(0, 1, offers, 15) == plan([2, 3], 16, 15, [(0, 1, 15)])
+  expect tree.plan_for_budget(0, 1, offers, 15).summary() == ([1, 3], 11, 14)
+}
+
+test "with no offers, a plan keeps the network as it is, and any more is out of reach" {
+  tree = CutTree.new(3, edges_of([(0, 1, 10), (1, 2, 20)]))
+  nothing = plan([], 0, 10, [(0, 1, 10), (1, 2, 20)])
+  expect tree.plan_for_target(0, 2, [], 10) == nothing
+  expect tree.plan_for_budget(0, 2, [], 100) == nothing
+  expect tree.plan_for_target(0, 2, [], 11) fails PlanError.out_of_reach(Bottleneck {
+    strength: 10,
+    side: [true, false, false],
+  })
+}
+
+test "an edge from a node to itself isn't widened, even for free and without limit" {
+  tree = CutTree.new(2, edges_of([(0, 1, 10), (1, 1, 7)]))
+  offers = [widen(1, 0, Int.max_value()), widen(0, 1, 5)]
+  expect tree.plan_for_budget(0, 1, offers, 3) == plan([0, 3], 3, 13, [(0, 1, 13), (1, 1, 7)])
+}
+
+test "an edge that one plan lays can be widened by the next" {
+  first = chain().plan_for_target(0, 2, [lay(2, 0, 6, 2)], 12)
+  expect first == plan([2], 12, 12, [(0, 1, 10), (1, 2, 10), (2, 0, 2)])
+  next = CutTree.new(3, first.edges).plan_for_target(0, 2, [widen(2, 1, 5)], 15)
+  expect next == plan([3], 3, 15, [(0, 1, 10), (1, 2, 10), (2, 0, 5)])
+}
+
 test "a plan can take a strength to the limit of an Int, and its units in all beyond it" {
   most = Int.max_value()
   (half, rest) = (most / 2, most - most / 2)

@@ -27,6 +27,28 @@ test "a question has to be about two different nodes of the network" {
   expect "{PairError.same_node(2)}" == "node 2 can't be separated from itself"
 }
 
+// Nodes 0 and 1 are hubs, and the sites 2, 3 and 4 are in a line.
+fn line_on_hubs() -> CutTree {
+  CutTree.new(5, edges_of([(0, 1, 50), (2, 3, 100), (3, 4, 30), (2, 0, 4), (4, 1, 7), (3, 0, 2)]))
+}
+
+test "sites in a line on two hubs are cut from each other, and most easily from the hubs" {
+  built = line_on_hubs()
+  expect built.strength(2, 3) == 104 and built.strength(0, 1) == 56 and built.strength(2, 0) == 13
+  expect built.cut(3, 4)
+    == Cut { strength: 36, edges: [2, 3, 5], side: [false, false, true, true, false] }
+  weakest = try built.weakest_cut()
+  expect weakest.strength == 13 and weakest.edges == [3, 4, 5]
+}
+
+test "a pair with two faults is refused for its first unknown node, by every question" {
+  (built, (a, b)) = (line_on_hubs(), each((9, -1), (-1, 9), (9, 9)))
+  expect built.strength(a, b) fails PairError.unknown_node(a)
+  expect built.cut(a, b) fails PairError.unknown_node(a)
+  expect built.plan_for_target(a, b, [], 1) fails PairError.unknown_node(a)
+  expect built.plan_for_budget(a, b, [], 1) fails PairError.unknown_node(a)
+}
+
 test "an invalid network gets no tree" {
   expect CutTree.new(2, edges_of([(0, 2, 1)])) fails NetworkError.unknown_node(0)
 }
@@ -232,6 +254,21 @@ test "the hierarchy has each group once, inside the one that it splits from" {
 
   expect nested.members(4) == [0, 1, 2]
   expect CutTree.new(each(0, 1), []).hierarchy().groups == []
+}
+
+test "a group that falls apart all at once has only lone nodes" {
+  built = CutTree.new(4, edges_of([(0, 1, 10), (1, 2, 10), (2, 3, 10), (3, 0, 10)]))
+  expect built.hierarchy().groups
+    == [NestedGroup { strength: 20, parent: none, subgroups: [], lone_nodes: [0, 1, 2, 3] }]
+  expect built.groups(20).members.size == 1 and built.groups(21).members.size == 4
+}
+
+test "nodes with no edges at all are linked, and are one group, at a strength of 0" {
+  built = CutTree.new(3, [])
+  expect built.links().map(link => link.strength) == [0, 0]
+  expect built.hierarchy().groups
+    == [NestedGroup { strength: 0, parent: none, lone_nodes: [0, 1, 2] }]
+  expect built.groups(0).members.size == 1 and built.groups(1).members.size == 3
 }
 
 test "at any threshold, the hierarchy has the same groups as asking for that threshold" {
