@@ -7,7 +7,7 @@ import ./network { Edge, Network }
 import ./pieces { piece_of }
 import ./splits {
   ascends, are_connected, are_listed, are_needed, capacity_across, capacity_of, is_cut_off,
-  just_splits, separates, side_where,
+  just_splits, side_where,
 }
 
 // The edges across a split, with just the dark ones that it takes to separate a from b.

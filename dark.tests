@@ -1,6 +1,6 @@
 import random
 import ./model { Sample, edges_of, sample }
-import ./weakcut { Cut, CutTree, Edge, Offer }
+import ./weakcut { Cut, CutTree, Offer }
 
 test "a planned site's edge isn't in the cut between two other sites" {
   built = CutTree.new(3, edges_of([(0, 1, 5), (1, 2, 0)]))

@@ -9,8 +9,8 @@ import ./cutter { Cutter, Parting }
 import ./layout { Layout }
 import ./network { Network }
 import ./parents { Parents }
-import ./splits { are_together, capacity_across, holds, separates, side_of }
-import ./tree { is_cut_of, is_tree, is_whole, root_of }
+import ./splits { are_together, capacity_across, holds, side_of }
+import ./tree { is_cut_of, is_tree, root_of }
 import ./uncrossing { has_cut, is_uncrossed, uncross }
 
 // Each node's parent, and the strength of its link to that parent. The root is its own parent, and

@@ -5,8 +5,8 @@ part proofs/offers
 import ./network { Edge, Network, degree, is_acceptable, is_valid }
 import ./splits { capacity_across, separates, side_of }
 import ./upgrades {
-  are_acceptable, capacity_after, crosses, ends_of, full_degree, is_loop, is_purchase, is_upgrade,
-  is_upgrade_by, is_valid_offer, item, total_price, new_edges, widening, adds_edge,
+  are_acceptable, capacity_after, ends_of, full_degree, is_loop, is_purchase, is_upgrade,
+  is_upgrade_by, is_valid_offer, item, total_price,
 }
 
 // Where an offer adds capacity: to the edge at a position, or on a new edge between two nodes.

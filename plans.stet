@@ -8,13 +8,13 @@ part proofs/plans
 import ./cost { Cost, free }
 import ./cutter { Cutter }
 import ./network { Edge, Network, is_acceptable }
-import ./offers { Market, Offer, are_listed, full_capacity, is_within_full }
+import ./offers { Market, Offer, are_listed, full_capacity }
 import ./router { Router }
 import ./routing { Routing, costs_least, is_enough, is_wide_enough, total_weight, width_across }
 import ./splits { capacity_across, holds, is_strength, separates, side_of }
 import ./upgrades {
-  can_afford, capacity_after, crosses, everything, is_cheapest, is_loop, is_purchase, is_upgrade,
-  item, reaches, total_price,
+  can_afford, capacity_after, everything, is_cheapest, is_loop, is_purchase, is_upgrade, item,
+  reaches, total_price,
 }
 
 pub data Plan {

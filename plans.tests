@@ -1,4 +1,4 @@
-// These ask for plans as a caller does. The numbered cases are those of the ticket for plans.
+// These ask for plans as a caller does.
 
 import random
 import ./model { Sample, edges_of }
@@ -16,7 +16,7 @@ fn plan(bought: List<Int>, price: Int, strength: Int, edges: [(Int, Int, Int)]) 
 
 fn Plan.summary(self) -> (List<Int>, Int, Int) { (@bought, @price, @strength) }
 
-test "case 1: cuts that tie are widened together, and a target that's met buys nothing" {
+test "cuts that tie are widened together, and a target that's met buys nothing" {
   (tree, offers) = (chain(), [widen(0, 3, 20), widen(1, 4, 20), lay(0, 2, 9, 5)])
   expect tree.plan_for_target(0, 2, offers, 15) == plan([5, 5, 0], 35, 15, [(0, 1, 15), (1, 2, 15)])
   expect tree.plan_for_target(0, 2, offers, each(10, 4, 0, -1, Int.min_value()))
@@ -24,7 +24,7 @@ test "case 1: cuts that tie are widened together, and a target that's met buys n
   expect tree.strength(0, 2) == 10
 }
 
-test "case 2: a new edge is bought as far as it's cheaper, and a budget may leave money over" {
+test "a new edge is bought as far as it's cheaper, and a budget may leave money over" {
   offers = [widen(0, 3, 20), widen(1, 4, 20), lay(0, 2, 6, 2)]
   expect chain().plan_for_target(0, 2, offers, 15)
     == plan([3, 3, 2], 33, 15, [(0, 1, 13), (1, 2, 13), (0, 2, 2)])
@@ -32,7 +32,7 @@ test "case 2: a new edge is bought as far as it's cheaper, and a budget may leav
   expect chain().plan_for_budget(0, 2, offers, 5).summary() == ([0, 0, 0], 0, 10)
 }
 
-test "case 3: a second bottleneck is widened too, and a target out of reach shows the last" {
+test "a second bottleneck is widened too, and a target out of reach shows the last" {
   tree = CutTree.new(4, edges_of([(0, 1, 10), (1, 2, 10), (2, 0, 10), (1, 3, 1), (2, 3, 2)]))
   offers = [widen(3, 5, 30), widen(4, 2, 4), widen(0, 1, 50)]
   expect tree.plan_for_target(0, 3, offers, 25).summary() == ([18, 4, 5], 103, 25)
@@ -46,7 +46,7 @@ test "case 3: a second bottleneck is widened too, and a target out of reach show
   })
 }
 
-test "case 4: a larger plan needn't contain a smaller one" {
+test "a larger plan needn't contain a smaller one" {
   tree = CutTree.new(4, [])
   offers = [lay(0, 1, 1, 1), lay(1, 2, 1, 1), lay(2, 3, 1, 1), lay(0, 2, 3, 1), lay(1, 3, 3, 1)]
   small = plan([1, 1, 1, 0, 0], 3, 1, [(0, 1, 1), (1, 2, 1), (2, 3, 1)])
@@ -57,13 +57,13 @@ test "case 4: a larger plan needn't contain a smaller one" {
   expect tree.plan_for_budget(0, 3, offers, 1000) == large
 }
 
-test "case 5: free capacity isn't ordered needlessly" {
+test "free capacity isn't ordered needlessly" {
   offers = [widen(0, 0, 5), widen(1, 0, 5), lay(0, 2, 0, 5), lay(1, 1, 0, 5)]
   expect chain().plan_for_target(0, 2, offers, 12).summary() == ([0, 0, 2, 0], 0, 12)
   expect chain().plan_for_budget(0, 2, offers, 0).summary() == ([5, 5, 5, 0], 0, 20)
 }
 
-test "case 6: only the price of the plan itself has to fit in an Int" {
+test "only the price of the plan itself has to fit in an Int" {
   (tree, huge) = (CutTree.new(2, edges_of([(0, 1, 0)])), 1_000_000_000_000_000_000)
   offers = [widen(0, 4, 4 * huge), widen(0, Int.max_value(), 1)]
   expect tree.plan_for_target(0, 1, offers, huge).summary() == ([huge, 0], 4 * huge, huge)
@@ -77,7 +77,7 @@ test "case 6: only the price of the plan itself has to fit in an Int" {
     == ([2_305_843_009_213_693_951, 0], 9_223_372_036_854_775_804, 2_305_843_009_213_693_951)
 }
 
-test "case 7: a bad pair or offer is refused, even if nothing needs buying" {
+test "a bad pair or offer is refused, even if nothing needs buying" {
   (tree, good) = (chain(), widen(0, 1, 1))
   too_wide = lay(0, 2, 1, Int.max_value() - 10)
   expect tree.plan_for_target(0, 2, [good, widen(2, 1, 1)], 5) fails OfferError.unknown_edge(1)
@@ -90,7 +90,7 @@ test "case 7: a bad pair or offer is refused, even if nothing needs buying" {
   expect tree.plan_for_target(0, 3, [good], 5) fails PairError.unknown_node(3)
 }
 
-test "case 7: a negative budget is refused, after the pair and the offers" {
+test "a negative budget is refused, after the pair and the offers" {
   (tree, good, budget) = (chain(), widen(0, 1, 1), each(-1, Int.min_value()))
   expect tree.plan_for_budget(0, 2, [good], budget) fails PlanError.negative_budget
   expect tree.plan_for_budget(0, 2, [good, widen(2, 1, 1)], budget) fails OfferError.unknown_edge(1)

@@ -4,7 +4,7 @@ import ./hierarchy { has_member }
 import ./links { is_split_at }
 import ./network { is_acceptable }
 import ./splits { are_connected, holds, is_cut_off, is_strength, separates, side_where }
-import ./upgrades { are_acceptable, is_purchase, reaches, total_price }
+import ./upgrades { are_acceptable, reaches, total_price }
 import ./weakcut { CutTree, Edge, Offer }
 
 // No route from a to b is left once the edges of their cut have been removed. Each step of a route

@@ -1,4 +1,4 @@
-// Small sets of offers to test with, and slow answers about them that follow the ticket's words.
+// Small sets of offers to test with, and slow answers about them that try every purchase.
 
 import random
 import ./model { Sample, sample }

@@ -5,7 +5,7 @@
 
 import ./network { Edge, Network }
 import ./splits { capacity_across, holds, is_inside, separates, side_of, side_where }
-import ./tree { is_cut_of, is_tree, is_whole }
+import ./tree { is_cut_of, is_tree }
 
 // Removing this link from the tree leaves a split that has no more than this capacity.
 pub spec fn has_cut(edges: [Edge], parents: [Size], link: Int, strength: Int) -> Bool {
