@@ -1,4 +1,5 @@
 import random
+import ./helpers { reversed, tree_of }
 import ./model { Sample, edges_of, sample }
 import ./weakcut { Cut, CutTree, Offer }
 
@@ -67,7 +68,7 @@ fn dark_edges_of(given: Sample, cut: Cut) -> List<Size> {
 
 test "a cut separates its pair, and wouldn't without any one of its dark edges" {
   given = darkened(each(0..300))
-  built = CutTree.new(given.node_count, given.edges)
+  built = tree_of(given)
   for (a, b) in given.pairs() {
     cut = built.cut(a, b)
     expect not given.reached_without(cut.edges, a)[b]
@@ -75,8 +76,7 @@ test "a cut separates its pair, and wouldn't without any one of its dark edges" 
       expect given.reached_without(cut.edges.filter(at => at != dark), a)[b]
     }
 
-    back = built.cut(b, a)
-    expect back == Cut { ..cut, side: cut.side.map(is_inside => not is_inside) }
+    expect built.cut(b, a) == reversed(cut)
   }
 }
 
@@ -90,9 +90,28 @@ test "the weakest cut overall lists a dark edge if nothing would come apart with
   expect cut == Cut { strength: 0, edges: [1], side: [false, false, true] }
 }
 
+// A hundred small networks, of which some are in one piece and some aren't.
+fn samples_where(is_whole: Bool) -> List<Sample> {
+  all = List.filled_by(100, seed => sample(seed, 6))
+  all.filter(given => given.reached_without([], 0).all(is_reached => is_reached) == is_whole)
+}
+
+test "in a network in pieces, the weakest cut overall lists nothing, and only dark edges cross it" {
+  given = each(samples_where(is_whole: false))
+  cut = try tree_of(given).weakest_cut()
+  expect cut.edges == []
+  expect given.edges_across(cut.side).all(at => given.edges[at].capacity == 0)
+}
+
+test "in a network in one piece, the weakest cut overall parts the first nodes of its two sides" {
+  given = each(samples_where(is_whole: true))
+  cut = try tree_of(given).weakest_cut()
+  expect not given.reached_without(cut.edges, try cut.side.find(true))[try cut.side.find(false)]
+}
+
 test "the weakest cut overall leaves pieces, and wouldn't without any one of its dark edges" {
   given = darkened(each(0..600))
-  cut = try CutTree.new(given.node_count, given.edges).weakest_cut()
+  cut = try tree_of(given).weakest_cut()
   expect given.reached_without(cut.edges, 0).has(false)
   for dark in dark_edges_of(given, cut) {
     expect not given.reached_without(cut.edges.filter(at => at != dark), 0).has(false)

@@ -1,11 +1,12 @@
 // These ask for plans as a caller does.
 
 import random
+import ./helpers { tree_of }
 import ./model { Sample, edges_of }
 import ./network { Edge }
 import ./offers { Offer, OfferError }
 import ./purchases { Outcome, after_buying, best_for, lay, outcomes, small_market, widen }
-import ./shapes { Capacities, Shape, shaped }
+import ./shapes { Capacities, MediumCount, Shape, shaped }
 import ./weakcut { CutTree, PairError }
 
 fn chain() -> CutTree { CutTree.new(3, edges_of([(0, 1, 10), (1, 2, 10)])) }
@@ -151,7 +152,7 @@ fn Plan.outcome(self) -> Outcome {
 
 test "each target gets one of the best of all purchases, or is rightly refused" {
   (given, offers) = small_market(each(0..400))
-  tree = CutTree.new(given.node_count, given.edges)
+  tree = tree_of(given)
   all = outcomes(given, offers, 1, 0)
   everything = try all.last()
   for target in -1..=everything.strength + 1 {
@@ -178,7 +179,7 @@ test "each target gets one of the best of all purchases, or is rightly refused" 
 
 test "each budget gets the best plan for the highest strength that it can buy" {
   (given, offers) = small_market(each(0..400))
-  tree = CutTree.new(given.node_count, given.edges)
+  tree = tree_of(given)
   all = outcomes(given, offers, 0, 1)
   prices = all.map(outcome => outcome.price).filter(price => price <= Int.max_value())
   for budget in Set.of(prices + prices.map(price => max(price - 1, 0)) + [Int.max_value()]) {
@@ -188,8 +189,6 @@ test "each budget gets the best plan for the highest strength that it can buy" {
     expect found == tree.plan_for_target(0, 1, offers, most)
   }
 }
-
-type MediumCount = Int where 2 <= it <= 40
 
 // Part or all of each edge is taken away and offered back, so buying everything restores the
 // network.

@@ -1,6 +1,6 @@
 import random
 import ./model { edges_of }
-import ./shapes { Capacities, Shape, shaped }
+import ./shapes { Capacities, MediumCount, Shape, shaped }
 
 test "free edges fill first, and an edge carries flow from either of its ends" {
   network = Network.new(3, edges_of([(1, 0, 3), (1, 2, 9), (2, 0, 9), (1, 1, 9)]))
@@ -8,8 +8,6 @@ test "free edges fill first, and an edge carries flow from either of its ends" {
   expect router.route(2).carried == [-2, 2, 0, 0]
   expect router.route(7).carried == [-3, 3, -4, 0]
 }
-
-type MediumCount = Int where 2 <= it <= 80
 
 test "each of a series of flows passes the check, whatever the shape, capacities and prices" (
   seed: Int,

@@ -9,6 +9,9 @@ pub type Shape = scattered | clusters | hubs | grid | ring_with_chords | layers
 // `at_the_limit` uses up many nodes' whole allowance, and `tied_at_the_limit` does so with ties.
 pub type Capacities = equal | few_values | any_size | at_the_limit | tied_at_the_limit
 
+// A number of nodes for a test to generate, at which plain flows are still quick.
+pub type MediumCount = Int where 2 <= it <= 80
+
 // The nodes are numbered at random, so that no shape is met in the order that it was made.
 pub fn shaped(seed: Int, node_count: Size, shape: Shape, capacities: Capacities) -> Sample {
   var rng = random.new(seed), names = List.filled_by(node_count, node => node)

@@ -1,8 +1,7 @@
 import graph
-import ./model { Sample, edges_of, sample }
-import ./shapes { Capacities, Shape, shaped }
-
-fn tree_of(given: Sample) -> CutTree { CutTree.new(given.node_count, given.edges) }
+import ./helpers { reversed, tree_of }
+import ./model { edges_of, sample }
+import ./shapes { Capacities, MediumCount, Shape, shaped }
 
 // Two triangles, 0-1-2 and 3-4-5, with two thin edges between them. Node 6 has no edges.
 fn triangles() -> CutTree {
@@ -97,8 +96,6 @@ test "large grids get their trees, whatever their capacities" {
   }
 }
 
-type MediumCount = Int where 2 <= it <= 80
-
 // The seed is generated, so `stet test --for 5m` goes on to new networks.
 test "each link has the value of a maximum flow between its ends" (
   seed: Int,
@@ -167,27 +164,25 @@ test "tied cuts come out the same for the same edges, whatever was asked before"
   for at, (a, b) in reverse given.pairs() { expect second.cut(a, b) == cuts[at] }
 }
 
-fn Cut.reversed(self) -> Cut { Cut { ..self, side: @side.map(is_inside => not is_inside) } }
-
 test "the ends of a chain get one of its two tied cuts, either way round" {
   built = CutTree.new(3, edges_of([(0, 1, 10), (1, 2, 10)]))
   cut = built.cut(0, 2)
   expect cut == Cut { strength: 10, edges: [0], side: [true, false, false] }
     or cut == Cut { strength: 10, edges: [1], side: [true, true, false] }
-  expect built.cut(2, 0) == cut.reversed()
+  expect built.cut(2, 0) == reversed(cut)
 }
 
 test "two nodes across a ring get one of its four tied cuts, either way round" {
   built = CutTree.new(4, edges_of([(0, 1, 10), (1, 2, 10), (2, 3, 10), (3, 0, 10)]))
   cut = built.cut(1, 3)
   expect cut.strength == 20 and cut.edges is [0, 1] | [0, 2] | [1, 3] | [2, 3]
-  expect built.cut(3, 1) == cut.reversed()
+  expect built.cut(3, 1) == reversed(cut)
 }
 
 test "every pair gets the same cut either way round, however many tie" {
   given = shaped(each(0..3), 16, each(Shape.all), each(Capacities.equal, :few_values))
   built = tree_of(given)
-  for (a, b) in given.pairs() { expect built.cut(b, a) == built.cut(a, b).reversed() }
+  for (a, b) in given.pairs() { expect built.cut(b, a) == reversed(built.cut(a, b)) }
 }
 
 test "the weakest cut overall is as weak as the weakest pair's, and splits the network" {
@@ -195,15 +190,9 @@ test "the weakest cut overall is as weak as the weakest pair's, and splits the n
   cut = try tree_of(given).weakest_cut()
   expect given.pairs().map(((a, b)) => given.strength(a, b)).min() == cut.strength
   expect cut.edges.sum(at => given.edges[at].capacity) == cut.strength
-  has_dark_across = given.edges_across(cut.side).any(at => given.edges[at].capacity == 0)
-  if has_dark_across and given.reached_without([], 0).has(false) {
-    // It's in pieces already, so the dark edges stay, and only some pairs are apart.
-    expect cut.edges == [] and given.pairs().any(((a, b)) => {
-      cut.side[a] != cut.side[b] and not given.reached_without(cut.edges, a)[b]
-    })
-  } else {
-    expect not given.reached_without(cut.edges, try cut.side.find(true))[try cut.side.find(false)]
-  }
+  expect given.pairs().any(((a, b)) => {
+    cut.side[a] != cut.side[b] and not given.reached_without(cut.edges, a)[b]
+  })
 }
 
 test "a network in pieces has a weakest cut of no edges, and a lone node has none at all" {
