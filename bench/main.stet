@@ -1,6 +1,7 @@
 // Times the package on networks of several shapes. Its arguments are the number of nodes, and the
 // name of a shape if just one is wanted.
 import random { Rng }
+import ../fixtures/wiring { Wiring, grid, sites_on_hubs, two_neighboring_hubs, with_capacities }
 import ../weakcut { CutTree, Edge }
 
 const query_count = 100_000
@@ -21,50 +22,51 @@ table Shape         | is_slow: Bool {
   ring_with_backups | true
 }
 
-fn edges_of(shape: Shape, node_count: Size, edit rng: Rng) -> List<Edge> {
-  var ends = List<(Int, Int)>()
-  width = node_count.isqrt()
-  for node in 1..node_count {
-    match shape {
-      :random_dense => for _ in 0..5 { ends.push((node, rng.below(node_count))) }
-      :random_sparse => {
-        ends.push((node, rng.below(node)))
-        if rng.chance(0.5) { ends.push((node, rng.below(node_count))) }
-      }
-      // A node is likelier to get another edge the more that it has.
-      :hubs => for _ in 0..rng.between(1, 3) {
+fn Shape.wired(self, node_count: Size, edit rng: Rng) -> Wiring {
+  var ends = Wiring()
+  match self {
+    :random_dense => for node in 1..node_count {
+      for _ in 0..5 { ends.push((node, rng.below(node_count))) }
+    }
+    :random_sparse => for node in 1..node_count {
+      ends.push((node, rng.below(node)))
+      if rng.chance(0.5) { ends.push((node, rng.below(node_count))) }
+    }
+    // A node is likelier to get another edge the more that it has.
+    :hubs => for node in 1..node_count {
+      for _ in 0..rng.between(1, 3) {
         (a, b) = rng.choice(ends) else (0, 0)
         ends.push((node, if rng.chance(0.5) { a } else { b }))
       }
-      :two_of_three_hubs => if node >= 3 { ends.extend([(node, node % 3), (node, (node + 1) % 3)]) }
-      :grid | :even_grid | :uneven_grid => {
-        if node % width > 0 { ends.push((node, node - 1)) }
-        if node >= width { ends.push((node, node - width)) }
-      }
-      :chain_of_rings => {
-        ends.push((node, node - 1))
-        if node % 10 == 0 { ends.push((node, node - 10)) }
-      }
-      :tree => ends.push((node, rng.below(node)))
-      :chain => ends.push((node, node - 1))
-      :ring => {
-        ends.push((node, node - 1))
-        if node == 1 { ends.push((0, node_count - 1)) }
-      }
-      // Node 0 is a hub, which each site of the ring has a thin edge to.
-      :ring_with_backups => ends.extend([(node, node % (node_count - 1) + 1), (node, 0)])
+    }
+    :two_of_three_hubs => ends = sites_on_hubs(node_count, 3, site => two_neighboring_hubs(site, 3))
+    :grid | :even_grid | :uneven_grid => ends = grid(node_count)
+    :chain_of_rings => for node in 1..node_count {
+      ends.push((node, node - 1))
+      if node % 10 == 0 { ends.push((node, node - 10)) }
+    }
+    :tree => for node in 1..node_count { ends.push((node, rng.below(node))) }
+    :chain => for node in 1..node_count { ends.push((node, node - 1)) }
+    :ring => for node in 1..node_count {
+      ends.push((node, node - 1))
+      if node == 1 { ends.push((0, node_count - 1)) }
+    }
+    // Node 0 is a hub, which each site of the ring has a thin edge to.
+    :ring_with_backups => for node in 1..node_count {
+      ends.extend([(node, node % (node_count - 1) + 1), (node, 0)])
     }
   }
 
-  ends.map(((a, b)) => Edge {
-    a,
-    b,
-    capacity: match shape {
-      :even_grid => 1
-      :uneven_grid => 1 << rng.below(30)
-      :ring_with_backups => if b == 0 { 1 } else { 1000 * rng.between(1, 100) }
-      else => rng.between(1, 100)
-    },
+  ends
+}
+
+fn Shape.edges(self, node_count: Size, edit rng: Rng) -> List<Edge> {
+  ends = @wired(node_count, edit rng)
+  with_capacities(ends, (_, b) => match self {
+    :even_grid => 1
+    :uneven_grid => 1 << rng.below(30)
+    :ring_with_backups => if b == 0 { 1 } else { 1000 * rng.between(1, 100) }
+    else => rng.between(1, 100)
   })
 }
 
@@ -86,7 +88,7 @@ fn main() -> u8 {
 
   for shape in shapes {
     var rng = random.new(1)
-    edges = edges_of(shape, node_count, edit rng)
+    edges = shape.edges(node_count, edit rng)
     start = Clock.monotonic()
     tree = CutTree.new(node_count, edges)
     built = Clock.monotonic()

@@ -1,7 +1,8 @@
 // Times plans on large networks with an offer on every edge.
 import random
 import ../weakcut { CutTree, Offer }
-import ./metro { Core, edges_of, offer_on_each, site_count }
+import ../fixtures/metro { Core, metro_around, site_count }
+import ../fixtures/wiring { offers_on }
 
 // It times a target of some multiple of the pair's strength, and a budget of that plan's price.
 fn time(title: Str, tree: CutTree, a: Int, b: Int, offers: [Offer], multiple: Int) {
@@ -18,9 +19,9 @@ fn time(title: Str, tree: CutTree, a: Int, b: Int, offers: [Offer], multiple: In
 fn main() {
   for core in Core.all {
     var rng = random.new(1)
-    edges = edges_of(core, edit rng)
+    edges = metro_around(core, edit rng)
     tree = CutTree.new(site_count, edges)
-    offers = offer_on_each(edges, edit rng)
+    offers = offers_on(edges, 100, rng)
     Console.print("{core.name}: {edges.size} edges")
     for multiple in [2, 50] {
       time("Two spurs", tree, site_count - 1, site_count - 2, offers, multiple)

@@ -2,7 +2,7 @@
 // numberings than the tests have. It takes two minutes, and needs a quiet machine:
 // stet build slow/ten_seconds.stet -o tmp/ten_seconds && tmp/ten_seconds
 import random
-import ../bench/everyday { line_rate_grid, shuffled, sites_on_map, two_routers }
+import ../fixtures/everyday { line_rate_grid, shuffled, sites_on_map, two_routers }
 import ../weakcut { CutTree, Edge }
 
 const size = 100_000

@@ -4,14 +4,15 @@
 # the verdict.
 set -e
 
-# The work of some code, which is run in the file $1.
+# The work of some code, which can use the networks of fixtures/everyday.stet.
 cost() {
-  stet eval "$1" --cost "$2" | sed -n '/=> ok$/,$s/.*cost: \([0-9]*\) units of work.*/\1/p'
+  stet eval fixtures/everyday.stet --cost "$1" |
+    sed -n '/=> ok$/,$s/.*cost: \([0-9]*\) units of work.*/\1/p'
 }
 
-# The work for a network of $1 nodes, which a helper in shapes.tests makes from `node_count`. If
-# there's a $3, it's a call to make on the tree.
-work() { cost weakcut.stet "node_count = $1; _ = tree_of(shapes.$2)$3"; }
+# The work for a network of $1 nodes, whose edges $2 makes from `node_count`. If there's a $3, it's a
+# call to make on the tree.
+work() { cost "node_count = $1; _ = weakcut.CutTree.new(node_count, $2)$3"; }
 
 # Four times the nodes take 4 times the work if it's linear, and 16 times if it's quadratic.
 compare() {
@@ -23,15 +24,15 @@ check() { compare "$1$2" "$(work 2000 "$1" "$2")" "$(work 8000 "$1" "$2")"; }
 
 # The work of the call $4 for $1 nodes on $2 hubs, with prices from 1 to $3.
 plan_work() {
-  setup="edges = sites_on_two_hubs($1, $2, 2); offers = offers_on(edges, $3)"
-  cost test/large_plans.stet "$setup; tree = CutTree.new($1, edges); _ = tree.$4"
+  setup="edges = sites_on_two_hubs($1, $2, 2); offers = wiring.offers_on(edges, $3, random.new(1))"
+  cost "$setup; tree = weakcut.CutTree.new($1, edges); _ = tree.$4"
 }
 
 status=0
 for hubs in 1 2 3 5 12 30; do
   for edges_per_site in 1 2 4; do
     for has_backbone in false true; do
-      check "sites_on_hubs(node_count, $hubs, $edges_per_site, $has_backbone)"
+      check "sites_on_random_hubs(node_count, $hubs, $edges_per_site, $has_backbone)"
     done
   done
 done
@@ -62,8 +63,8 @@ done
 # On a grid or a map, each flow has to spread out before it finds its sinks. That's more work for
 # each node, but it mustn't depend much on the draw or the numbering.
 for kind in line_rate_grid sites_on_map; do
-  for edges in "$kind(10000, 2)" "$kind(10000, 3)" "everyday.shuffled(10000, $kind(10000, 4))"; do
-    units=$(cost test/large_builds.stet "_ = CutTree.new(10000, $edges)")
+  for edges in "$kind(10000, 2)" "$kind(10000, 3)" "shuffled(10000, $kind(10000, 4))"; do
+    units=$(work 10000 "$edges")
     echo "$edges: $units units of work"
     [ "$units" -lt 1800000000 ] || status=1
   done

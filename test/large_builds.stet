@@ -1,5 +1,5 @@
 // Builds the trees of everyday networks of 100,000 nodes, which has to take seconds.
-import ../bench/everyday { line_rate_grid, sites_on_map, two_routers }
+import ../fixtures/everyday { line_rate_grid, sites_on_map, two_routers }
 import ../weakcut { CutTree, Edge }
 
 data Failed { network: Text, reason: Text }

@@ -1,7 +1,8 @@
 // Plans upgrades of 20,000 sites with an offer on every edge, and carries them out.
 import random
-import ../bench/everyday { offers_on, sites_on_two_hubs }
-import ../bench/metro { Core, edges_of, offer_on_each, site_count }
+import ../fixtures/everyday { sites_on_two_hubs }
+import ../fixtures/metro { Core, metro_around, site_count }
+import ../fixtures/wiring { offers_on }
 import ../weakcut { CutTree, OfferError, PairError, Plan, PlanError }
 
 // The slowest call takes about a second, so a busy machine stays well within this.
@@ -15,8 +16,8 @@ fn confirm(rule: Str, holds: Bool) {
 
 fn check(core: Core, a: Int, b: Int) {
   var rng = random.new(1)
-  edges = edges_of(core, edit rng)
-  offers = offer_on_each(edges, edit rng)
+  edges = metro_around(core, edit rng)
+  offers = offers_on(edges, 100, rng)
   tree = CutTree.new(site_count, edges)
   target = 50 * tree.strength(a, b)
 
@@ -38,7 +39,7 @@ fn quickly(ask: fn() -> Plan fails PairError | OfferError | PlanError) -> Plan {
 
 fn check_three_hubs() {
   edges = sites_on_two_hubs(site_count, 3, 1)
-  (tree, offers) = (CutTree.new(site_count, edges), offers_on(edges, 1))
+  (tree, offers) = (CutTree.new(site_count, edges), offers_on(edges, 1, random.new(1)))
   nothing = quickly(() => tree.plan_for_budget(0, 1, offers, 0))
   confirm("0 buys nothing", nothing.edges == edges and nothing.strength == 450_576_000_000_000)
   small = quickly(() => tree.plan_for_budget(0, 1, offers, 1_000_000_000_000))
@@ -50,7 +51,7 @@ fn check_three_hubs() {
 
 fn check_six_hubs() {
   edges = sites_on_two_hubs(site_count, 6, 1)
-  (tree, offers) = (CutTree.new(site_count, edges), offers_on(edges, 1))
+  (tree, offers) = (CutTree.new(site_count, edges), offers_on(edges, 1, random.new(1)))
   nothing = quickly(() => tree.plan_for_budget(0, 3, offers, 0))
   confirm("0 buys nothing", nothing.edges == edges and nothing.strength == 223_372_000_000_000)
   doubled = quickly(() => tree.plan_for_target(0, 3, offers, 446_744_000_000_000))
