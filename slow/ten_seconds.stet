@@ -2,27 +2,22 @@
 // numberings than the tests have. It takes two minutes, and needs a quiet machine:
 // stet build slow/ten_seconds.stet -o tmp/ten_seconds && tmp/ten_seconds
 import random
+import ../fixtures/checks { confirm, timed_build }
 import ../fixtures/everyday { line_rate_grid, shuffled, sites_on_map, two_routers }
-import ../weakcut { CutTree, Edge }
+import ../weakcut { Edge }
 
 const size = 100_000
 
-data Failed { network: Text, reason: Text }
-
 // The strengths of the tree's links, which don't depend on how the nodes are numbered.
 fn strengths_of(network: Str, edges: [Edge]) -> List<Int> {
-  start = Clock.monotonic()
-  tree = CutTree.new(size, edges)
-  taken = Clock.monotonic() - start
-  Console.print("{network}: {taken.ms()} ms")
-  if taken > 10s { fail Failed { network, reason: "it took {taken}" } }
-  tree.links().map(link => link.strength).sorted()
+  timed_build(network, 10s, size, edges).links().map(link => link.strength).sorted()
 }
 
 fn check(network: Str, edges: [Edge]) {
-  if strengths_of(network, edges) != strengths_of("{network}, shuffled", shuffled(size, edges)) {
-    fail Failed { network, reason: "its strengths depend on its numbering" }
-  }
+  confirm(
+    "{network} has the same strengths in any numbering",
+    strengths_of(network, edges) == strengths_of("{network}, shuffled", shuffled(size, edges)),
+  )
 }
 
 fn main() {

@@ -1,14 +1,9 @@
 // Builds the trees of large networks whose answers are known by their shape, or from each other.
 import random
+import ../fixtures/checks { confirm }
 import ../weakcut { CutTree, Edge }
 
 const size = 20_000
-
-data WrongAnswer { network: Text }
-
-fn confirm(network: Str, is_right: Bool) {
-  if not is_right { fail WrongAnswer { network } }
-}
 
 // Its tree and its hierarchy are as deep as they can be.
 fn check_chain() {

@@ -1,8 +1,7 @@
 // Builds the trees of everyday networks of 100,000 nodes, which has to take seconds.
+import ../fixtures/checks { confirm, timed_build }
 import ../fixtures/everyday { line_rate_grid, sites_on_map, two_routers }
-import ../weakcut { CutTree, Edge }
-
-data Failed { network: Text, reason: Text }
+import ../weakcut { Edge }
 
 // Each of the answers is a pair and its strength.
 fn check(
@@ -12,15 +11,10 @@ fn check(
   limit: Duration,
   answers: [(Int, Int, Int)],
 ) {
-  start = Clock.monotonic()
-  tree = CutTree.new(node_count, edges)
-  taken = Clock.monotonic() - start
-  Console.print("{network}: {taken.ms()} ms")
-  if taken > limit { fail Failed { network, reason: "it took {taken}" } }
+  tree = timed_build(network, limit, node_count, edges)
   for (a, b, strength) in answers {
-    if tree.strength(a, b) != strength {
-      fail Failed { network, reason: "{a} and {b} got {tree.strength(a, b)}" }
-    }
+    found = tree.strength(a, b)
+    confirm("{network}: {a} and {b} have {strength}, and got {found}", found == strength)
   }
 }
 
