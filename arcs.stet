@@ -63,7 +63,7 @@ pub fn Arc.room_up_to(self, limit: Int, flow: Flow) -> Int {
 
 // Sends as much along a path as it has room for, and returns the position of the first arc that's
 // then full. `edges` is only there to save allocating a list for each path.
-pub fn fill(path: [Arc], edit flow: Flow, edit edges: List<Size>) -> Size {
+pub fn fill_path(path: [Arc], edit flow: Flow, edit edges: List<Size>) -> Size {
   proved require flow.source < flow.network.node_count()
     and is_path(flow.network.edges, flow.source, path)
   proved require path.size > 0 and every arc in path { arc.room(flow) > 0 }

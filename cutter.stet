@@ -7,7 +7,7 @@ import ./network { Network }
 import ./search { Search }
 import ./splits { are_together, capacity_across, holds, is_inside, side_of }
 import ./ties { Ties }
-import ./uncrossing { holds_alone, holds_within, is_weakest, is_weakest_between }
+import ./uncrossing { holds_alone, holds_within, is_weakest_for_a_pair, is_weakest_between }
 
 // The nodes on one side of a cut, which is usually the smaller, and the most that can cross it.
 pub data Parting { side: List<Size>, strength: Int }
@@ -49,7 +49,7 @@ pub fn Cutter.weakest(edit self, source: Size, sink: Size) -> Parting {
     @weakest_anywhere(source, sink)
   }
 
-  prove is_weakest(@network, side_of(found.side, @network.node_count())) by {
+  prove is_weakest_for_a_pair(@network, side_of(found.side, @network.node_count())) by {
     is_weakest_between(@network, side_of(found.side, @network.node_count()), source, sink)
   }
 
@@ -67,9 +67,9 @@ fn Cutter.weakest_anywhere(edit self, source: Size, sink: Size) -> Parting {
   claim never panics
   claim terminates
 
-  first = @fill(source, sink, 1, none)
+  first = @cut_by_flow(source, sink, 1, none)
   if @has_reached(sink) { return first }
-  weaker(first, @fill(source, sink, first.strength, none))
+  weaker(first, @cut_by_flow(source, sink, first.strength, none))
 }
 
 // What's outside the district is either all on the sink's side or all on the source's, and each of
@@ -80,21 +80,27 @@ fn Cutter.weakest_within(edit self, district: Size, source: Size, sink: Size) ->
   proved require source < @network.node_count() and sink < @network.node_count() and source != sink
   proved require is_inside(inside, source)
     and is_inside(inside, sink)
-    and is_weakest(@network, inside)
+    and is_weakest_for_a_pair(@network, inside)
   claim identical(@network, old @network) and result.is_weakest(@network, source, sink)
   claim never panics
   claim terminates
 
-  first = @fill(source, sink, @network.degrees[source], district)
+  first = @cut_by_flow(source, sink, @network.degrees[source], district)
   if @has_reached(sink) { return first }
-  second = @fill(sink, source, @network.degrees[sink], district)
+  second = @cut_by_flow(sink, source, @network.degrees[sink], district)
   proof holds_within(@network, inside, source, sink, min(first.strength, second.strength))
   weaker(first, second)
 }
 
 // Sends all that it can from the source to the nodes that are tied to the sink at a threshold, and
 // to those outside the district, if there is one.
-fn Cutter.fill(edit self, source: Size, sink: Size, threshold: Int, district: Size?) -> Parting {
+fn Cutter.cut_by_flow(
+  edit self,
+  source: Size,
+  sink: Size,
+  threshold: Int,
+  district: Size?,
+) -> Parting {
   proved require source < @network.node_count() and sink < @network.node_count() and source != sink
   claim identical(@network, old @network) and identical(@districts, old @districts)
   claim result.parts(@network, source, sink) and result.strength <= @network.degrees[source]

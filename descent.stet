@@ -7,7 +7,7 @@
 //
 // It gives up when that stops paying, and promises nothing about how much it sends.
 
-import ./arcs { Arc, Arcs, fill, node_at }
+import ./arcs { Arc, Arcs, fill_path, node_at }
 import ./flow { Flow }
 
 // The difference in height between neighbors, to begin with. A node is raised by 1.
@@ -74,7 +74,7 @@ pub fn Descent.send(
     if is_sink(node) {
       work_left -= path.size
       patience = effort
-      path.truncate(fill(path, edit flow, edit edges))
+      path.truncate(fill_path(path, edit flow, edit edges))
       continue
     }
 
@@ -103,15 +103,15 @@ fn Descent.survey(edit self, arcs: Arcs, flow: Flow, goal: Size, limit: Int) -> 
   @touched.clear()
   @set_height(goal, 1)
 
-  // The nodes before `level_end` are lower than `height`, and those that they reach are given it.
-  var next = 0, level_end = 0, height = 1, work = 0
+  // The nodes before `height_end` are lower than `height`, and those that they reach are given it.
+  var next = 0, height_end = 0, height = 1, work = 0
   while @heights[flow.source] == unsurveyed {
     invariant @node_count() == (old self).node_count()
     invariant 0 <= next <= 1 << 56 and 0 <= height <= 1 + slope * next and 0 <= work <= limit
     decreases limit - work
 
     node = @touched.get(next) else return false
-    if next == level_end { (level_end, height) = (@touched.size, height + slope) }
+    if next == height_end { (height_end, height) = (@touched.size, height + slope) }
     next += 1
     work += arcs.count_at(node) + 1
     if work > limit { return false }
@@ -132,11 +132,13 @@ fn Descent.step_down(edit self, arcs: Arcs, flow: Flow, node: Size) -> Arc? {
   proved require @can_search(arcs, flow) and node < @node_count()
   claim @node_count() == (old self).node_count()
   claim every other in 0..@node_count() {
-    (other == node and result is none) or @level(other) == (old self).level(other)
+    (other == node and result is none) or @height_or_zero(other) == (old self).height_or_zero(other)
   }
 
   claim if result is some(arc) {
-    arc.is_from(flow.network.edges, node) and arc.room(flow) > 0 and @level(arc.to) < @level(node)
+    arc.is_from(flow.network.edges, node)
+      and arc.room(flow) > 0
+      and @height_or_zero(arc.to) < @height_or_zero(node)
   }
 
   claim never panics
@@ -147,7 +149,7 @@ fn Descent.step_down(edit self, arcs: Arcs, flow: Flow, node: Size) -> Arc? {
     invariant most_room == 0
       or (arcs.starts[node] <= best < position
         and arcs.all[best].room(flow) > 0
-        and @level(arcs.all[best].to) < height)
+        and @height_or_zero(arcs.all[best].to) < height)
 
     arc = arcs.all[position]
     room = arc.room_up_to(Int.max_value(), flow)
@@ -178,8 +180,8 @@ spec fn Descent.can_search(self, arcs: Arcs, flow: Flow) -> Bool {
     and flow.source < @heights.size
 }
 
-// A node's height, for any number.
-spec fn Descent.level(self, node: Int) -> Int {
+// A node's height, or 0 for a number that isn't a node.
+spec fn Descent.height_or_zero(self, node: Int) -> Int {
   height = @heights.get(node) else return 0
   if height == unsurveyed { @rim } else { height }
 }
@@ -191,7 +193,8 @@ spec fn Descent.descends(self, path: [Arc], flow: Flow) -> Bool {
   })
     and every later in 0..=path.size {
       every step in 0..later {
-        @level(node_at(path, flow.source, later)) < @level(node_at(path, flow.source, step))
+        @height_or_zero(node_at(path, flow.source, later))
+          < @height_or_zero(node_at(path, flow.source, step))
       }
     }
 }

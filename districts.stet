@@ -5,7 +5,7 @@
 import ./arcs { Arcs }
 import ./network { Network }
 import ./splits { is_inside, side_of }
-import ./uncrossing { is_weakest }
+import ./uncrossing { is_weakest_for_a_pair }
 
 // A search may cover all of a district for each of its nodes, so a large one would cost too much,
 // and so would one with a hub.
@@ -24,7 +24,7 @@ pub type Districts {
   claim @homes.size == @network.node_count() and @marks.size == @homes.size
   claim every district in @found {
     (every node in district.nodes { node < @marks.size })
-      and is_weakest(@network, side_of(district.nodes, @marks.size))
+      and is_weakest_for_a_pair(@network, side_of(district.nodes, @marks.size))
   }
   claim every home in @homes {
     if home is some(at) { at < @found.size }
@@ -47,7 +47,7 @@ pub fn Districts.add(edit self, arcs: Arcs, node: Size, parent: Size, side: [Siz
     and node < @network.node_count()
     and parent < @network.node_count()
   proved require (every other in side { other < @network.node_count() })
-    and is_weakest(@network, side_of(side, @network.node_count()))
+    and is_weakest_for_a_pair(@network, side_of(side, @network.node_count()))
   claim identical(@network, old @network)
   claim never panics
 
@@ -72,7 +72,9 @@ pub fn Districts.enter(edit self, node: Size, parent: Size) -> Size? {
   proved require node < @network.node_count() and parent < @network.node_count()
   claim identical(@network, old @network)
   claim if result is some(at) {
-    is_inside(@side(at), node) and is_inside(@side(at), parent) and is_weakest(@network, @side(at))
+    is_inside(@side(at), node)
+      and is_inside(@side(at), parent)
+      and is_weakest_for_a_pair(@network, @side(at))
   }
 
   claim never panics

@@ -13,9 +13,9 @@ import ./splits { are_together, capacity_across, holds, side_of }
 import ./tree { is_cut_of, is_tree, root_of }
 import ./uncrossing { has_cut, is_uncrossed, uncross }
 
-// Each node's parent, and the strength of its link to that parent. The root is its own parent, and
-// its strength is 0.
-pub type Links {
+// The tree while it's being built, as each node's parent and the strength of its link to that
+// parent. The root is its own parent, and its strength is 0.
+pub type Draft {
   pub readonly network: read Network,
   pub readonly parents: Parents,
   pub readonly strengths: List<Int>,
@@ -26,7 +26,7 @@ pub type Links {
     holds(@network.edges, node, parent, @strengths[node])
   }
 
-pub fn find_links(network: Network) -> Links {
+pub fn find_tree(network: Network) -> Draft {
   claim identical(result.network, network)
   claim result.parents.all().is_empty()
     or is_tree(result.parents.all(), root_of(result.parents.all()))
@@ -43,8 +43,8 @@ pub fn find_links(network: Network) -> Links {
 
   arcs = Arcs.new(network)
   order = best_connected_first(arcs)
-  root = order.first() else return Links { network, parents: Parents.new(0, 0), strengths: [] }
-  var links = Links {
+  root = order.first() else return Draft { network, parents: Parents.new(0, 0), strengths: [] }
+  var draft = Draft {
     network,
     parents: Parents.new(order.size, root),
     strengths: List.filled(order.size, 0),
@@ -53,28 +53,28 @@ pub fn find_links(network: Network) -> Links {
   layout = Layout.new(arcs)
   var cutter = Cutter.new(layout.network)
   for turn in 1..order.size {
-    invariant identical(links.network, network) and identical(cutter.network, layout.network)
+    invariant identical(draft.network, network) and identical(cutter.network, layout.network)
 
     // A node has no children until it has had its turn.
-    invariant every parent in links.parents.all() { order[..turn].has(parent) }
-    invariant is_tree(links.parents.all(), root) and links.strengths[root] == 0
+    invariant every parent in draft.parents.all() { order[..turn].has(parent) }
+    invariant is_tree(draft.parents.all(), root) and draft.strengths[root] == 0
     invariant every link in order[1..turn] {
-      has_cut(network.edges, links.parents.all(), link, links.strengths[link])
+      has_cut(network.edges, draft.parents.all(), link, draft.strengths[link])
     }
 
     node = order[turn]
-    parent = links.parents.of(node)
+    parent = draft.parents.of(node)
     found = cutter.weakest(layout.places[node], layout.places[parent])
     Parting { side, strength } = layout.restored(found, proof_only(node), proof_only(parent))
-    spec before = links
-    links.split(node, strength, side)
-    proof stays_a_tree(before.parents.all(), root, node, side, links.parents.all())
-    proof keeps_cuts(before, root, order[..turn], node, strength, side, links)
+    spec before = draft
+    draft.split(node, strength, side)
+    proof stays_a_tree(before.parents.all(), root, node, side, draft.parents.all())
+    proof keeps_cuts(before, root, order[..turn], node, strength, side, draft)
   }
 
   proof pigeonhole_in_range(order, node => node, 0, order.size)
 
-  links
+  draft
 }
 
 // Taking the nodes in this order gives each later flow many sinks. Hubs come first even if their
@@ -95,7 +95,7 @@ fn best_connected_first(arcs: Arcs) -> List<Size> {
 
 // Records a weakest cut between a node and its parent, in time that depends only on the size of
 // `side`, which has the nodes on either one of its sides.
-fn Links.split(edit self, node: Size, strength: Int, side: [Size]) {
+fn Draft.split(edit self, node: Size, strength: Int, side: [Size]) {
   proved require can_split(@parents.all(), node, side)
   proved require holds(@network.edges, node, @parents.all()[node], strength)
   proved require capacity_across(@network.edges, side_of(side, @strengths.size)) <= strength

@@ -45,7 +45,7 @@ pub type Market {
 }
   claim @full.node_count() == @network.node_count()
   claim every offer in @offers { is_valid_offer(offer, @network.node_count(), @network.edges) }
-  claim are_listed(@network.edges, @offers, @full.edges)
+  claim has_offer_edges(@network.edges, @offers, @full.edges)
 
 pub fn Market.new(network: Network, offers: [Offer]) -> Market fails OfferError {
   claim succeeds == are_acceptable(offers, network.node_count(), network.edges)
@@ -62,7 +62,7 @@ pub fn Market.new(network: Network, offers: [Offer]) -> Market fails OfferError 
   var edges = copy network.edges
   for at, offer in offers {
     // The offers so far are valid, and each has its edge.
-    invariant are_listed(network.edges, offers[..at], edges)
+    invariant has_offer_edges(network.edges, offers[..at], edges)
     invariant every done in offers[..at] {
       is_valid_offer(done, network.node_count(), network.edges)
     }
@@ -158,7 +158,7 @@ pub spec fn Market.is_sensible(self, bought: [Int]) -> Bool {
 }
 
 // After the network's own edges comes one for each offer, which is as wide as its limit.
-pub spec fn are_listed(edges: [Edge], offers: [Offer], full: [Edge]) -> Bool {
+pub spec fn has_offer_edges(edges: [Edge], offers: [Offer], full: [Edge]) -> Bool {
   full.size == edges.size + offers.size
     and (every at, edge in edges { full[at] == edge })
     and every at, offer in offers {

@@ -8,8 +8,8 @@ part proofs/plans
 import ./cost { Cost, free }
 import ./cutter { Cutter }
 import ./network { Edge, Network, is_acceptable }
-import ./offers { Market, Offer, are_listed, full_capacity }
-import ./router { Router }
+import ./offers { Market, Offer, has_offer_edges, full_capacity }
+import ./solver { FlowSolver }
 import ./routing { Routing, costs_least, is_enough, is_wide_enough, total_weight, width_across }
 import ./splits { capacity_across, holds, is_strength, separates, side_of }
 import ./upgrades {
@@ -67,8 +67,8 @@ pub fn for_target(market: Market, a: Size, b: Size, target: Int) -> Plan fails P
   if target > best.strength { fail :out_of_reach(best) }
 
   costs = costs_in(market)
-  var router = Router.new(market.full, costs, a, b)
-  bought = cheapest(market, costs, edit router, a, b, max(target, 0))
+  var solver = FlowSolver.new(market.full, costs, a, b)
+  bought = cheapest(market, costs, edit solver, a, b, max(target, 0))
   proof reaches_zero(market, a, b, target)
   prove is_cheapest(market.network.edges, market.offers, bought, a, b, target)
   price = market.price_of(bought) else fail :price_too_large
@@ -91,7 +91,7 @@ pub fn for_budget(market: Market, a: Size, b: Size, current: Int, budget: Int) -
   if budget < 0 { fail :negative_budget }
 
   costs = costs_in(market)
-  var router = Router.new(market.full, costs, a, b)
+  var solver = FlowSolver.new(market.full, costs, a, b)
   best = bottleneck(market.full, a, b)
   proof is_the_most(market, a, b, best)
   proof buying_nothing(market, a, b, current, budget)
@@ -105,7 +105,7 @@ pub fn for_budget(market: Market, a: Size, b: Size, current: Int, budget: Int) -
     // and adds no more than a few times what the budget is known to buy.
     step = min((high - low - 1) / 2, low)
     guess = low + 1 + if step / 16 > low - current { 16 * (low - current) } else { step }
-    price = market.price_of(cheapest(market, costs, edit router, a, b, guess))
+    price = market.price_of(cheapest(market, costs, edit solver, a, b, guess))
     if price is some(total) and total <= budget { low = guess } else { high = guess - 1 }
   }
 
@@ -126,7 +126,7 @@ fn costs_in(market: Market) -> List<Cost> {
 fn cheapest(
   market: Market,
   costs: [Cost],
-  edit router: Router,
+  edit solver: FlowSolver,
   a: Size,
   b: Size,
   strength: Int,
@@ -136,9 +136,9 @@ fn cheapest(
   claim market.is_sensible(result)
   claim is_cheapest(market.network.edges, market.offers, result, a, b, strength)
 
-  routing = router.route(strength)
+  routing = solver.route(strength)
   if not routing.is_cheapest(market.full, costs, a, b, strength) {
-    panic("the router has to find a cheapest flow")
+    panic("the solver has to find a cheapest flow")
   }
 
   bought = routing.carried[market.network.edges.size..].map(amount => amount.abs())

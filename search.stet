@@ -269,7 +269,7 @@ fn Search.fill_levels(
     decreases (
       Int.max_value() - flow.value,
       @untried(),
-      2 * @levels.size + 1 - @height(node_at(path, flow.source, path.size)),
+      2 * @levels.size + 1 - @stage(node_at(path, flow.source, path.size)),
     )
 
     node = path.last()?.to else flow.source
@@ -277,10 +277,10 @@ fn Search.fill_levels(
       and node < @levels.size
       and @levels[node] != unreached
     if is_sink(node) {
-      path.truncate(arcs.fill(path, edit flow, edit edges))
+      path.truncate(arcs.fill_path(path, edit flow, edit edges))
     } else if @next_step(node, flow) is some(arc) {
       prove @levels[node] != -1
-      prove @height(node) < @height(arc.to)
+      prove @stage(node) < @stage(arc.to)
       spec before = path
       path.push(arc)
       prove every step in 0..=before.size {

@@ -15,7 +15,7 @@ pub spec fn has_cut(edges: [Edge], parents: [Size], link: Int, strength: Int) ->
 }
 
 // This is a weakest split between some two nodes.
-pub spec fn is_weakest(network: Network, side: [Bool]) -> Bool {
+pub spec fn is_weakest_for_a_pair(network: Network, side: [Bool]) -> Bool {
   any near in 0..network.degrees.size {
     any far in 0..network.degrees.size {
       is_inside(side, near)
@@ -28,7 +28,7 @@ pub spec fn is_weakest(network: Network, side: [Bool]) -> Bool {
 pub proof fn is_weakest_between(network: Network, side: [Bool], a: Int, b: Int) {
   require 0 <= a < network.node_count(), 0 <= b < network.node_count(), separates(side, a, b)
   require holds(network.edges, a, b, capacity_across(network.edges, side))
-  claim is_weakest(network, side)
+  claim is_weakest_for_a_pair(network, side)
 }
 
 // No split has less capacity than this if it separates a from b and from all that's not inside.
@@ -45,7 +45,7 @@ pub spec fn holds_alone(network: Network, inside: [Bool], a: Int, b: Int, streng
 // For two nodes inside a weakest cut, all that's outside it can be moved to one side at no cost.
 pub proof fn holds_within(network: Network, inside: [Bool], a: Int, b: Int, strength: Int) {
   require 0 <= a < network.node_count(), 0 <= b < network.node_count()
-  require is_inside(inside, a), is_inside(inside, b), is_weakest(network, inside)
+  require is_inside(inside, a), is_inside(inside, b), is_weakest_for_a_pair(network, inside)
   require holds_alone(network, inside, a, b, strength), holds_alone(network, inside, b, a, strength)
   claim holds(network.edges, a, b, strength)
 

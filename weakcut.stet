@@ -87,7 +87,7 @@ pub fn CutTree.new(node_count: Size, edges: [Edge]) -> CutTree fails NetworkErro
   claim terminates
 
   checked = Network.new(node_count, edges)
-  found = gusfield.find_links(checked)
+  found = gusfield.find_tree(checked)
   spec strengths = found.strengths
   shape = Tree.new(found.parents.list())
   prove every link, strength in strengths {
@@ -280,7 +280,7 @@ pub fn CutTree.hierarchy(self) -> Hierarchy {
   listed = @links()
   spec given = listed
   nested = hierarchy.of_links(@node_count(), listed)
-  proof groups_follow_strengths(self, given, nested.groups)
+  proof links_give_the_groups(self, given, nested.groups)
   prove every at, group in nested.groups { (group.parent is none) == (at == 0) } by {
     has_one_top(self, nested.groups, at)
   }

@@ -8,7 +8,7 @@ spec fn can_split(parents: [Size], node: Int, side: [Size]) -> Bool {
     and not are_together(side, node, parents[node])
 }
 
-// What `Links.split` does to the parents.
+// What `Draft.split` does to the parents.
 spec fn are_split(before: [Size], node: Size, side: [Size], after: [Size]) -> Bool {
   parent = before.get(node) else return false
   grandparent = before.get(parent) else return false
@@ -28,8 +28,8 @@ spec fn are_split(before: [Size], node: Size, side: [Size], after: [Size]) -> Bo
   }
 }
 
-// What `Links.split` does to the strengths.
-spec fn strengths_after(before: Links, node: Size, strength: Int, side: [Size]) -> [Int] {
+// What `Draft.split` does to the strengths.
+spec fn strengths_after(before: Draft, node: Size, strength: Int, side: [Size]) -> [Int] {
   require can_split(before.parents.all(), node, side)
 
   parent = before.parents.all()[node]
@@ -48,13 +48,13 @@ proof fn stays_a_tree(before: [Size], root: Int, node: Size, side: [Size], after
 
 // The links of the nodes that are done keep their cuts, and the new link gets one too.
 proof fn keeps_cuts(
-  before: Links,
+  before: Draft,
   root: Int,
   done: [Size],
   node: Size,
   strength: Int,
   side: [Size],
-  after: Links,
+  after: Draft,
 ) {
   require is_tree(before.parents.all(), root),
     every parent in before.parents.all() { done.has(parent) }

@@ -14,7 +14,7 @@ pub proof fn full_capacity(
   limits: [Int],
   side: [Bool],
 ) {
-  require are_listed(edges, offers, full)
+  require has_offer_edges(edges, offers, full)
   require every at, offer in offers { item(limits, at) == offer.limit }
   claim capacity_across(full, side) == capacity_after(edges, offers, limits, side)
   decreases offers.size

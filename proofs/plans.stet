@@ -24,7 +24,7 @@ proof fn same_across(
   widths: [Int],
   side: [Bool],
 ) {
-  require are_listed(edges, offered, full), are_widths(edges, offered, bought, widths)
+  require has_offer_edges(edges, offered, full), are_widths(edges, offered, bought, widths)
   claim width_across(full, widths, side) == capacity_after(edges, offered, bought, side)
   decreases offered.size
 

@@ -5,7 +5,7 @@ spec fn supply(node: Int, source: Int, sink: Int, amount: Int) -> Int {
 }
 
 // What an edge takes out of a set of nodes, which is negative if it brings flow in.
-spec fn outward(has_a: Bool, has_b: Bool, carried: Int) -> Int {
+spec fn sent_across(has_a: Bool, has_b: Bool, carried: Int) -> Int {
   if has_a == has_b { 0 } else if has_a { carried } else { -carried }
 }
 
@@ -13,7 +13,7 @@ spec fn outward(has_a: Bool, has_b: Bool, carried: Int) -> Int {
 spec fn sent_from(edges: [Edge], carried: [Int], count: Int, node: Int) -> Int {
   range_list(0, count).sum(at => {
     if at < edges.size {
-      outward(edges[at].a == node, edges[at].b == node, item(carried, at))
+      sent_across(edges[at].a == node, edges[at].b == node, item(carried, at))
     } else {
       0
     }
@@ -21,15 +21,19 @@ spec fn sent_from(edges: [Edge], carried: [Int], count: Int, node: Int) -> Int {
 }
 
 // What the edges take out of those nodes of a side that are below `end`.
-spec fn leaving(edges: [Edge], carried: [Int], side: [Bool], end: Int) -> Int {
+spec fn sent_from_side(edges: [Edge], carried: [Int], side: [Bool], end: Int) -> Int {
   range_list(0, edges.size).sum(at => {
-    outward(is_among(side, end, edges[at].a), is_among(side, end, edges[at].b), item(carried, at))
+    sent_across(
+      is_among(side, end, edges[at].a),
+      is_among(side, end, edges[at].b),
+      item(carried, at),
+    )
   })
 }
 
 spec fn is_among(side: [Bool], end: Int, node: Int) -> Bool { node < end and is_inside(side, node) }
 
-spec fn Routing.height(self, node: Int) -> Int {
+spec fn Routing.value_at(self, node: Int) -> Int {
   if 0 <= node < @values.size { @values[node].weight() } else { 0 }
 }
 
@@ -43,7 +47,7 @@ spec fn settles(carried: Int, capacity: Int, cost: Int, gain: Int) -> Bool {
 
 spec fn Routing.is_settled_at(self, edges: [Edge], costs: [Cost], at: Int) -> Bool {
   if not (0 <= at < edges.size and at < costs.size) { return false }
-  gain = @height(edges[at].b) - @height(edges[at].a)
+  gain = @value_at(edges[at].b) - @value_at(edges[at].a)
   settles(item(@carried, at), edges[at].capacity, costs[at].weight(), gain)
     and settles(-item(@carried, at), edges[at].capacity, costs[at].weight(), -gain)
 }
@@ -63,8 +67,8 @@ proof fn leaves_a_side(
       sent_from(edges, carried, edges.size, node) == supply(node, source, sink, amount)
     }
 
-  claim leaving(edges, carried, side, end)
-    == outward(is_among(side, end, source), is_among(side, end, sink), amount)
+  claim sent_from_side(edges, carried, side, end)
+    == sent_across(is_among(side, end, source), is_among(side, end, sink), amount)
   decreases end
 
   if end > 0 {
@@ -74,8 +78,8 @@ proof fn leaves_a_side(
 }
 
 proof fn one_more_node(edges: [Edge], carried: [Int], side: [Bool], node: Int) {
-  claim leaving(edges, carried, side, node + 1)
-    == leaving(edges, carried, side, node)
+  claim sent_from_side(edges, carried, side, node + 1)
+    == sent_from_side(edges, carried, side, node)
       + if is_inside(side, node) { sent_from(edges, carried, edges.size, node) } else { 0 }
 }
 
@@ -103,7 +107,7 @@ pub proof fn is_enough(
 
 // How far an edge climbs, counting only what's below a level.
 spec fn Routing.climb(self, edge: Edge, level: Int) -> Int {
-  min(@height(edge.b), level) - min(@height(edge.a), level)
+  min(@value_at(edge.b), level) - min(@value_at(edge.a), level)
 }
 
 spec fn spare(width: Int, carried: Int, climb: Int) -> Int { width * climb.abs() - carried * climb }
@@ -119,7 +123,7 @@ proof fn one_edge_climbs(width: Int, carried: Int, a: Int, b: Int, level: Int) {
   claim spare(width, carried, min(b, level + 1) - min(a, level + 1))
     == spare(width, carried, min(b, level) - min(a, level))
       + (if (a <= level) != (b <= level) { width } else { 0 })
-      - outward(a <= level, b <= level, carried)
+      - sent_across(a <= level, b <= level, carried)
 }
 
 proof fn one_more_level(
@@ -130,17 +134,17 @@ proof fn one_more_level(
   side: [Bool],
 ) {
   require side.size == network.node_count()
-  require every node, flag in side { flag == (routing.height(node) <= level) }
+  require every node, flag in side { flag == (routing.value_at(node) <= level) }
   claim routing.spare_below(network.edges, widths, level + 1)
     == routing.spare_below(network.edges, widths, level)
       + width_across(network.edges, widths, side)
-      - leaving(network.edges, routing.carried, side, side.size)
+      - sent_from_side(network.edges, routing.carried, side, side.size)
 
   prove every at, edge in network.edges {
     spare(item(widths, at), item(routing.carried, at), routing.climb(edge, level + 1))
       == spare(item(widths, at), item(routing.carried, at), routing.climb(edge, level))
         + (if separates(side, edge.a, edge.b) { item(widths, at) } else { 0 })
-        - outward(
+        - sent_across(
           is_among(side, side.size, edge.a),
           is_among(side, side.size, edge.b),
           item(routing.carried, at),
@@ -149,8 +153,8 @@ proof fn one_more_level(
     one_edge_climbs(
       item(widths, at),
       item(routing.carried, at),
-      routing.height(edge.a),
-      routing.height(edge.b),
+      routing.value_at(edge.a),
+      routing.value_at(edge.b),
       level,
     )
   }
@@ -176,7 +180,7 @@ proof fn has_spare(
 
   if level > -(1 << 250) {
     has_spare(routing, network, costs, source, sink, amount, widths, level - 1)
-    side = side_where(network.node_count(), node => routing.height(node) <= level - 1)
+    side = side_where(network.node_count(), node => routing.value_at(node) <= level - 1)
     one_more_level(routing, network, widths, level - 1, side)
     leaves_a_side(network.edges, routing.carried, side, source, sink, amount, side.size)
     prove width_across(network.edges, widths, side) >= 0

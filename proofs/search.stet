@@ -90,18 +90,18 @@ spec fn Search.can_step(self, node: Int, arc: Arc, flow: Flow) -> Bool {
     and (@levels[arc.to] == @levels[node] + 1 or @levels[arc.to] < 0 < @levels[node])
 }
 
-// This puts the levels in the order that a path takes them. It's 0 for a node that has none.
-spec fn Search.height(self, node: Int) -> Int {
+// A node's stage puts the levels in the order that a path takes them. It's 0 if it has no level.
+spec fn Search.stage(self, node: Int) -> Int {
   level = @levels.get(node) else return 0
   if level >= 0 { level } else { 2 * @levels.size + 1 + level }
 }
 
-// A path gets higher at each step.
+// Each step of a path leads to a later stage.
 spec fn Search.climbs(self, path: [Arc], source: Int) -> Bool {
-  (every step in 0..=path.size { @height(node_at(path, source, step)) > 0 })
+  (every step in 0..=path.size { @stage(node_at(path, source, step)) > 0 })
     and every later in 0..=path.size {
       every step in 0..later {
-        @height(node_at(path, source, step)) < @height(node_at(path, source, later))
+        @stage(node_at(path, source, step)) < @stage(node_at(path, source, later))
       }
     }
 }

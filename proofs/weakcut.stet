@@ -87,7 +87,7 @@ proof fn leaders_are_apart(cuts: CutTree, a: Int, b: Int, threshold: Int) {
   claim a == b or not holds(cuts.network.edges, a, b, threshold)
 }
 
-proof fn groups_follow_strengths(cuts: CutTree, listed: [Link], nested: [NestedGroup]) {
+proof fn links_give_the_groups(cuts: CutTree, listed: [Link], nested: [NestedGroup]) {
   require cuts.are_links(listed), hierarchy.are_groups_of(nested, listed, cuts.node_count())
   claim cuts.are_groups(nested) and cuts.has_every_group(nested)
 

@@ -9,9 +9,9 @@ import ./simplex { Simplex }
 // The positions of the arcs that an edge's flow takes from its node a, and from its node b.
 type Lanes { forward: Size, backward: Size }
 
-pub type Router { node_count: Size, simplex: Simplex, lanes: List<Lanes> }
+pub type FlowSolver { node_count: Size, simplex: Simplex, lanes: List<Lanes> }
 
-pub fn Router.new(network: Network, costs: [Cost], source: Size, sink: Size) -> Router {
+pub fn FlowSolver.new(network: Network, costs: [Cost], source: Size, sink: Size) -> FlowSolver {
   var simplex = Simplex.new(network.node_count(), source, sink)
 
   // An edge that can't carry anything gets no arcs, and its two lanes stay the same.
@@ -31,7 +31,7 @@ pub fn Router.new(network: Network, costs: [Cost], source: Size, sink: Size) -> 
   }
 
   start_with_free_edges(edit simplex, arcs, costs, lanes, sink)
-  Router { node_count: network.node_count(), simplex, lanes }
+  FlowSolver { node_count: network.node_count(), simplex, lanes }
 }
 
 // The edges that can carry anything, in the order of a depth-first search. The simplex tries its
@@ -77,14 +77,14 @@ fn start_with_free_edges(
 }
 
 // The network has to have room for the amount.
-pub fn Router.route(edit self, amount: Int) -> Routing {
+pub fn FlowSolver.route(edit self, amount: Int) -> Routing {
   @simplex.send(amount)
   var values = List<Cost>()
   for node in 0..@node_count { values.push(free.minus(@simplex.to_root(node))) }
   Routing { carried: @lanes.map(lanes => @carried(lanes)), values }
 }
 
-fn Router.carried(self, lanes: Lanes) -> Int {
+fn FlowSolver.carried(self, lanes: Lanes) -> Int {
   difference = i128(@simplex.room(lanes.backward)) - @simplex.room(lanes.forward)
 
   // On a free edge, what one lane loses the other gains.

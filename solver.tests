@@ -4,9 +4,9 @@ import ./shapes { Capacities, MediumCount, Shape, shaped }
 
 test "free edges fill first, and an edge carries flow from either of its ends" {
   network = Network.new(3, edges_of([(1, 0, 3), (1, 2, 9), (2, 0, 9), (1, 1, 9)]))
-  var router = Router.new(network, [free, free, Cost { price: 0, units: 1 }, free], 0, 2)
-  expect router.route(2).carried == [-2, 2, 0, 0]
-  expect router.route(7).carried == [-3, 3, -4, 0]
+  var solver = FlowSolver.new(network, [free, free, Cost { price: 0, units: 1 }, free], 0, 2)
+  expect solver.route(2).carried == [-2, 2, 0, 0]
+  expect solver.route(7).carried == [-3, 3, -4, 0]
 }
 
 test "each of a series of flows passes the check, whatever the shape, capacities and prices" (
@@ -24,8 +24,8 @@ test "each of a series of flows passes the check, whatever the shape, capacities
   })
 
   most = Int(given.max_flow(0, 1))
-  var router = Router.new(network, costs, 0, 1)
+  var solver = FlowSolver.new(network, costs, 0, 1)
   for amount in [most / 2, most, most / 3, 0, most, most - most / 5] {
-    expect router.route(amount).is_cheapest(network, costs, 0, 1, amount)
+    expect solver.route(amount).is_cheapest(network, costs, 0, 1, amount)
   }
 }
