@@ -38,6 +38,12 @@ pub fn Arcs.new(network: Network) -> Arcs {
   Arcs { network, all, starts }
 }
 
+pub fn Arcs.out_of(self, node: Size) -> [Arc] {
+  proved require node < @network.node_count()
+
+  @all[@starts[node]..@starts[node + 1]]
+}
+
 pub fn Arcs.count_at(self, node: Size) -> Size {
   proved require node < @network.node_count()
 

@@ -116,7 +116,7 @@ fn Descent.survey(edit self, arcs: Arcs, flow: Flow, goal: Size, limit: Int) -> 
     work += arcs.count_at(node) + 1
     if work > limit { return false }
 
-    for arc in arcs.all[arcs.starts[node]..arcs.starts[node + 1]] {
+    for arc in arcs.out_of(node) {
       if @heights[arc.to] == unsurveyed and -arc.carried(flow) < arc.capacity {
         @set_height(arc.to, height)
       }

@@ -1,7 +1,7 @@
 // A flow out of one node. It can only grow by whole paths that fit their edges' capacities, so
 // whichever search proposes the paths, no cut between the source and their ends is below its value.
 
-import ./network { Edge, Network, degree }
+import ./network { Edge, Network, is_degree }
 import ./splits { are_together, capacity_across, separates, side_of }
 
 pub type Flow {
@@ -109,7 +109,7 @@ pub fn Flow.send(edit self, path: [Size], amount: Int) {
   spec alone = side_of([@source], @network.node_count())
   prove encloses(alone, @source, @ends) and encloses(alone, @source, old @ends)
   proof leaving_fits(@network.edges, @carried, alone, @source)
-  prove capacity_across(@network.edges, alone) == degree(@network.edges, @source)
+  proof is_degree(@network.edges, @network.node_count(), @source)
   @value += amount
 }
 
@@ -136,9 +136,8 @@ pub proof fn is_within_degree(flow: Flow) {
   require flow.source < flow.network.node_count()
   claim flow.value <= flow.network.degrees[flow.source]
 
-  alone = side_of([flow.source], flow.network.node_count())
-  no_cut_is_below(flow, alone)
-  prove capacity_across(flow.network.edges, alone) == degree(flow.network.edges, flow.source)
+  no_cut_is_below(flow, side_of([flow.source], flow.network.node_count()))
+  is_degree(flow.network.edges, flow.network.node_count(), flow.source)
 }
 
 // Every edge out of the source's side is full, so the cut is no more than the flow.

@@ -5,7 +5,7 @@ part proofs/layout
 
 import ./arcs { Arcs }
 import ./cutter { Parting }
-import ./network { Edge, Network, degree, is_acceptable, is_valid }
+import ./network { Edge, Network, degree, is_acceptable, is_degree, is_valid }
 import ./splits { capacity_across, holds, is_inside, separates, side_of, side_where }
 
 pub type Layout {
@@ -81,7 +81,7 @@ fn breadth_first(arcs: Arcs) -> List<Size> {
 
       node = nodes[next]
       next += 1
-      for arc in arcs.all[arcs.starts[node]..arcs.starts[node + 1]] {
+      for arc in arcs.out_of(node) {
         if not replace(edit is_listed[arc.to], true) { nodes.push(arc.to) }
       }
     }

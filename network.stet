@@ -1,6 +1,6 @@
 // The network that a caller gave, once its numbers have been checked.
 
-import ./splits { are_across, capacity_across, capacity_of }
+import ./splits { are_across, capacity_across, capacity_of, side_of }
 
 // An undirected edge between two nodes, which are numbered from 0.
 pub data Edge { a: Int, b: Int, capacity: Int }
@@ -91,4 +91,10 @@ pub spec fn is_valid(edge: Edge, node_count: Int) -> Bool {
 
 pub spec fn degree(edges: [Edge], node: Int) -> Int {
   edges.sum(edge => if (edge.a == node) != (edge.b == node) { edge.capacity } else { 0 })
+}
+
+// A node's degree is the capacity of the split that has it alone.
+pub proof fn is_degree(edges: [Edge], node_count: Size, node: Size) {
+  require node < node_count
+  claim capacity_across(edges, side_of([node], node_count)) == degree(edges, node)
 }

@@ -2,7 +2,7 @@
 
 part proofs/offers
 
-import ./network { Edge, Network, degree, is_acceptable, is_valid }
+import ./network { Edge, Network, degree, is_acceptable, is_degree, is_valid }
 import ./splits { capacity_across, separates, side_of }
 import ./upgrades {
   are_acceptable, capacity_after, ends_of, full_degree, is_loop, is_purchase, is_upgrade,

@@ -229,7 +229,7 @@ fn Search.reach(edit self, turn: Size, node: Size, level: Int) {
 
   proof fit_in_network(@fronts[turn].nodes + [node], @arcs)
   @fronts[turn].nodes.push(node)
-  @fronts[turn].arc_count += @arcs.starts[node + 1] - @arcs.starts[node]
+  @fronts[turn].arc_count += @arcs.count_at(node)
   @levels[node] = level
   @next_arcs[node] = @arcs.starts[node]
 }

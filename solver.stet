@@ -42,7 +42,7 @@ fn neighbors_together(arcs: Arcs) -> List<Size> {
   var stack = List.filled_by(is_done.size, node => Size(node))
   while stack.pop() is some(node) {
     if replace(edit is_done[node], true) { continue }
-    for arc in arcs.all[arcs.starts[node]..arcs.starts[node + 1]] {
+    for arc in arcs.out_of(node) {
       if is_done[arc.to] { continue }
       edges.push(arc.edge)
       stack.push(arc.to)
@@ -64,7 +64,7 @@ fn start_with_free_edges(
   for top in [sink] + List.filled_by(is_reached.size, node => Size(node)) {
     if not replace(edit is_reached[top], true) { queue.push_back(top) }
     while queue.pop_front() is some(node) {
-      for arc in arcs.all[arcs.starts[node]..arcs.starts[node + 1]] {
+      for arc in arcs.out_of(node) {
         if is_reached[arc.to] or costs[arc.edge] != free { continue }
         is_reached[arc.to] = true
         queue.push_back(arc.to)

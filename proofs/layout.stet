@@ -46,7 +46,7 @@ proof fn same_capacity(
   })
 }
 
-// A node's degree is the capacity of the split that has it alone.
+// New numbers don't change a degree, since it's the capacity of a split.
 proof fn stays_acceptable(original: Network, places: [Size], nodes: [Size], copied: [Edge]) {
   require places.size == original.node_count(), are_inverse(places, nodes)
   require is_renumbered(original.edges, places, copied)
@@ -59,11 +59,9 @@ proof fn stays_acceptable(original: Network, places: [Size], nodes: [Size], copi
     edge => is_valid(edge, count),
   )
   prove every place in 0..count { degree(copied, place) == original.degrees[nodes[place]] } by {
-    alone = side_where(count, node => node == nodes[place])
-    moved = side_where(count, other => other == place)
-    same_capacity(original, places, copied, alone, moved)
-    prove capacity_across(original.edges, alone) == degree(original.edges, nodes[place])
-    prove capacity_across(copied, moved) == degree(copied, place)
+    same_capacity(original, places, copied, side_of([nodes[place]], count), side_of([place], count))
+    is_degree(original.edges, count, nodes[place])
+    is_degree(copied, count, place)
   }
 }
 

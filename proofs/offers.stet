@@ -36,11 +36,6 @@ pub proof fn is_within_full(market: Market, bought: [Int], count: Int, side: [Bo
     <= capacity_after(market.network.edges, market.offers, bought, side)
 }
 
-proof fn is_degree(edges: [Edge], node_count: Size, node: Size) {
-  require node < node_count
-  claim capacity_across(edges, side_of([node], node_count)) == degree(edges, node)
-}
-
 proof fn degree_fits(market: Market, bought: [Int], count: Int, edges: [Edge], node: Size) {
   require is_purchase(market.offers, bought), 0 <= count <= market.offers.size
   require node < market.network.node_count()
