@@ -61,7 +61,8 @@ pub fn Simplex.new(node_count: Size, source: Size, sink: Size) -> Simplex {
   simplex
 }
 
-// Adds an arc with some room each way, and returns its position. What goes back earns its cost.
+// Adds an arc with some room each way, and returns its position. Its reverse is at the next one,
+// and what goes back along that earns its cost.
 pub fn Simplex.add(edit self, from: Size, to: Size, room: u64, room_back: u64, cost: Cost) -> Size {
   @arcs.push(Arc { from, to, room, cost })
   @arcs.push(Arc { from: to, to: from, room: room_back, cost: free.minus(cost) })

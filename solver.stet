@@ -7,30 +7,34 @@ import ./routing { Routing }
 import ./simplex { Simplex }
 
 // The positions of the arcs that an edge's flow takes from its node a, and from its node b.
-type Lanes { forward: Size, backward: Size }
+type Lanes =
+  // The edge can't carry anything, so it has no arcs.
+  | closed
+  // The edge is free. Undoing its flow is the same as sending some the other way, so each of its
+  // arcs is the other's reverse.
+  | shared(Size, Size)
+  // The edge has a price, so each of its arcs has a reverse of its own, which refunds that.
+  | separate(Size, Size)
 
 pub type FlowSolver { node_count: Size, simplex: Simplex, lanes: List<Lanes> }
 
 pub fn FlowSolver.new(network: Network, costs: [Cost], source: Size, sink: Size) -> FlowSolver {
   var simplex = Simplex.new(network.node_count(), source, sink)
-
-  // An edge that can't carry anything gets no arcs, and its two lanes stay the same.
-  var lanes = List.filled(network.edges.size, Lanes { forward: 0, backward: 0 })
+  var lanes = List.filled(network.edges.size, Lanes.closed)
   arcs = Arcs.new(network)
   for at in neighbors_together(arcs) {
     edge = network.edges[at]
     room = u64(edge.capacity)
     if costs[at] == free {
-      // Undoing a free edge's flow is the same as sending some the other way.
       forward = simplex.add(edge.a, edge.b, room, room, free)
-      lanes[at] = Lanes { forward, backward: forward + 1 }
+      lanes[at] = :shared(forward, forward + 1)
     } else {
       forward = simplex.add(edge.a, edge.b, room, 0, costs[at])
-      lanes[at] = Lanes { forward, backward: simplex.add(edge.b, edge.a, room, 0, costs[at]) }
+      lanes[at] = :separate(forward, simplex.add(edge.b, edge.a, room, 0, costs[at]))
     }
   }
 
-  start_with_free_edges(edit simplex, arcs, costs, lanes, sink)
+  start_with_free_edges(edit simplex, arcs, lanes, sink)
   FlowSolver { node_count: network.node_count(), simplex, lanes }
 }
 
@@ -53,24 +57,17 @@ fn neighbors_together(arcs: Arcs) -> List<Size> {
 }
 
 // Without this, the simplex would take a search for each node just to join them all up.
-fn start_with_free_edges(
-  edit simplex: Simplex,
-  arcs: Arcs,
-  costs: [Cost],
-  lanes: [Lanes],
-  sink: Size,
-) {
+fn start_with_free_edges(edit simplex: Simplex, arcs: Arcs, lanes: [Lanes], sink: Size) {
   var is_reached = List.filled(arcs.network.node_count(), false), queue = Deque<Size>()
   for top in [sink] + List.filled_by(is_reached.size, node => Size(node)) {
     if not replace(edit is_reached[top], true) { queue.push_back(top) }
     while queue.pop_front() is some(node) {
       for arc in arcs.out_of(node) {
-        if is_reached[arc.to] or costs[arc.edge] != free { continue }
+        if is_reached[arc.to] { continue }
+        :shared(forward, backward) = lanes[arc.edge] else continue
         is_reached[arc.to] = true
         queue.push_back(arc.to)
-        simplex.start_with(
-          if arc.direction == 1 { lanes[arc.edge].backward } else { lanes[arc.edge].forward }
-        )
+        simplex.start_with(if arc.direction == 1 { backward } else { forward })
       }
     }
   }
@@ -85,8 +82,10 @@ pub fn FlowSolver.route(edit self, amount: Int) -> Routing {
 }
 
 fn FlowSolver.carried(self, lanes: Lanes) -> Int {
-  difference = i128(@simplex.room(lanes.backward)) - @simplex.room(lanes.forward)
-
-  // On a free edge, what one lane loses the other gains.
-  Int(if lanes.backward == lanes.forward + 1 { difference / 2 } else { difference })
+  match lanes {
+    :closed => 0
+    // What one lane loses the other gains, so each unit shows twice.
+    :shared(forward, backward) => Int((i128(@simplex.room(backward)) - @simplex.room(forward)) / 2)
+    :separate(forward, backward) => Int(i128(@simplex.room(backward)) - @simplex.room(forward))
+  }
 }
