@@ -1,11 +1,15 @@
 // Condenses the weakest cuts between all pairs of a network's nodes into one Gomory-Hu tree.
 //
 // The strength between two nodes is the least capacity that has to fail for them to lose touch.
+//
+// This file has all the types and calls that a user needs. The claims on each call are proved, and
+// terms.stet and splits.stet define the words that they use.
 
 pub module
 
-part proofs/weakcut
+part lookups, terms, proofs/weakcut
 
+import ./audit
 import ./dark
 import ./groups
 import ./gusfield
@@ -88,60 +92,10 @@ pub fn CutTree.new(node_count: Size, edges: [Edge]) -> CutTree fails NetworkErro
 
   checked = Network.new(node_count, edges)
   found = gusfield.find_tree(checked)
-  spec strengths = found.strengths
   shape = Tree.new(found.parents.list())
-  prove every link, strength in strengths {
-    capacity_across(checked.edges, shape.side_below(link)) == strength
-  } by {
-    has_its_strength(checked, shape, link, strength)
-  }
-
-  if cut_capacities(checked, shape) != found.strengths {
-    panic("each link's strength has to be the capacity of its cut")
-  }
-
+  proof links_have_their_strengths(checked, shape, found.strengths)
+  audit.check_strengths(checked, shape, found.strengths)
   CutTree { network: checked, tree: shape, strengths: found.strengths }
-}
-
-// The capacity of each link's cut. An edge is in the cuts of the links on the path between its
-// ends.
-fn cut_capacities(checked: Network, shape: Tree) -> List<Int> {
-  require shape.parents.size == checked.node_count()
-  proved require every link in 0..shape.parents.size {
-    capacity_across(checked.edges, shape.side_below(link)) <= Int.max_value()
-  }
-
-  claim never panics
-  claim result.size == shape.parents.size
-  claim every link, capacity in result {
-    capacity == capacity_across(checked.edges, shape.side_below(link))
-  }
-
-  var capacities = List.filled(shape.parents.size, 0)
-  for at, edge in checked.edges {
-    // Each link has the capacity of its cut among the edges so far.
-    invariant every link, capacity in capacities {
-      capacity == capacity_across(checked.edges[..at], shape.side_below(link))
-    }
-
-    if edge.capacity == 0 { continue }
-    prove every link in 0..shape.parents.size {
-      capacity_across(checked.edges[..at + 1], shape.side_below(link))
-        <= capacity_across(checked.edges, shape.side_below(link))
-    }
-
-    spec before = capacities
-    path = shape.path(edge.a, edge.b)
-    for done, link in path {
-      invariant every other, capacity in capacities {
-        capacity == before[other] + path[..done].count_of(other) * edge.capacity
-      }
-
-      capacities[link] += edge.capacity
-    }
-  }
-
-  capacities
 }
 
 pub fn CutTree.node_count(self) -> Size { @network.node_count() }
@@ -172,20 +126,7 @@ pub fn CutTree.links(self) -> List<Link> {
   }
 
   listed = @linked_nodes().map(node => @link_above(node))
-  prove every at, link in listed { is_split_at(listed, at, @tree.side_below(link.a)) }
-  prove every a in 0..@node_count() {
-    every b in 0..@node_count() {
-      every least: Int {
-        are_joined(listed, a, b, least) == holds(@network.edges, a, b, least)
-      }
-    }
-  } by {
-    joined_if_holds(self, listed, a, b, least)
-
-    // The other way, any split between the two has a link across it, which is never overstated.
-    holds_if_joined(self, listed, a, b, least)
-  }
-
+  proof links_give_every_strength(self, listed)
   listed
 }
 
@@ -242,12 +183,7 @@ pub fn CutTree.weakest_cut(self) -> Cut? {
   }
 
   link = try @linked_nodes().min_by(node => @strengths[node])
-  prove every node in 0..@node_count() {
-    holds(@network.edges, node, @tree.order[0], @strengths[link])
-  } by {
-    holds_to_root(self, node, @strengths[link])
-  }
-
+  proof all_pairs_hold(self, @strengths[link])
   side = @tree.subtree(link)
   Cut { strength: @strengths[link], edges: dark.edges_splitting(@network, side), side }
 }
@@ -281,10 +217,7 @@ pub fn CutTree.hierarchy(self) -> Hierarchy {
   spec given = listed
   nested = hierarchy.of_links(@node_count(), listed)
   proof links_give_the_groups(self, given, nested.groups)
-  prove every at, group in nested.groups { (group.parent is none) == (at == 0) } by {
-    has_one_top(self, nested.groups, at)
-  }
-
+  proof only_the_first_is_a_top(self, nested.groups)
   nested
 }
 
@@ -307,7 +240,7 @@ pub fn CutTree.plan_for_target(self, a: Int, b: Int, offered: [Offer], target: I
       and is_cheapest(@network.edges, offered, result.bought, a, b, target)
   }
 
-  _ = @strength(a, b)
+  @check_pair(a, b)
   plans.for_target(Market.new(@network, offered), a, b, target)
 }
 
@@ -329,122 +262,4 @@ pub fn CutTree.plan_for_budget(self, a: Int, b: Int, offered: [Offer], budget: I
 
   current = @strength(a, b)
   plans.for_budget(Market.new(@network, offered), a, b, current, budget)
-}
-
-// For each node, the highest one that it can climb to by links that meet the threshold.
-fn CutTree.leaders(self, threshold: Int) -> List<Size> {
-  claim result.size == @node_count()
-  claim every a, leader in result {
-    every b, other in result { (leader == other) == holds(@network.edges, a, b, threshold) }
-  }
-
-  var leaders = List.filled_by(@node_count(), node => Size(node))
-  for done, node in @tree.order {
-    invariant every other, leader in leaders { holds(@network.edges, other, leader, threshold) }
-    invariant every other, leader in leaders {
-      if @tree.ranks[other] < done { @is_leader(leader, threshold) } else { leader == other }
-    }
-
-    if @strengths[node] >= threshold { leaders[node] = leaders[@tree.parents[node]] }
-  }
-
-  prove every leader in leaders {
-    every other in leaders {
-      leader == other or not holds(@network.edges, leader, other, threshold)
-    }
-  } by {
-    leaders_are_apart(self, leader, other, threshold)
-  }
-
-  leaders
-}
-
-// The node whose link to its parent is the weakest on the path from a to b.
-fn CutTree.weakest_link(self, a: Int, b: Int) -> Size fails PairError {
-  claim fails == not @is_pair(a, b)
-  claim if fails PairError(reason) { reason.is_true_of(@node_count(), a, b) }
-  claim if succeeds {
-    result < @node_count()
-      and @tree.parents[result] != result
-      and @tree.parts(result, a, b)
-      and is_strength(@network.edges, a, b, @strengths[result])
-      and @is_least_on_path(a, b, @strengths[result])
-  }
-
-  if not 0 <= a < @node_count() { fail :unknown_node(a) }
-  if not 0 <= b < @node_count() { fail :unknown_node(b) }
-  if a == b { fail :same_node(a) }
-
-  // The first of several tied links is taken, so the path always starts from the lower node.
-  path = @tree.path(min(a, b), max(a, b))
-  path.min_by(node => @strengths[node]) else panic("two nodes have a link between them")
-}
-
-// Every node but the root.
-fn CutTree.linked_nodes(self) -> List<Size> { @tree.order[min(1, @node_count())..] }
-
-fn CutTree.link_above(self, node: Size) -> Link {
-  Link { a: node, b: @tree.parents[node], strength: @strengths[node] }
-}
-
-// The claims above are written in terms of these definitions, and those in splits.stet.
-
-pub spec fn CutTree.is_pair(self, a: Int, b: Int) -> Bool {
-  0 <= a < @tree.parents.size and 0 <= b < @tree.parents.size and a != b
-}
-
-pub spec fn PairError.is_true_of(self, node_count: Int, a: Int, b: Int) -> Bool {
-  match self {
-    :unknown_node(node) => (node == a or node == b) and not 0 <= node < node_count
-    :same_node(node) => node == a and node == b
-  }
-}
-
-pub spec fn CutTree.is_least_on_path(self, a: Int, b: Int, value: Int) -> Bool {
-  (any link, strength in @strengths { @tree.parts(link, a, b) and strength == value })
-    and every link, strength in @strengths {
-      if @tree.parts(link, a, b) { strength >= value }
-    }
-}
-
-// A cut has only edges between its sides, and all of those that aren't dark. Their capacities add
-// up to its strength.
-pub spec fn CutTree.is_cut(self, cut: Cut) -> Bool {
-  cut.side.size == @tree.parents.size
-    and are_listed(@network.edges, cut.side, cut.edges)
-    and capacity_of(@network.edges, cut.edges) == cut.strength
-}
-
-// Each group has just the nodes that hold together at its strength, and two of them have no more.
-pub spec fn CutTree.are_groups(self, nested: [NestedGroup]) -> Bool {
-  (every at, group in nested {
-    every a: Size {
-      if has_member(nested, at, a) {
-        a < @tree.parents.size and every b in 0..@tree.parents.size {
-          has_member(nested, at, b) == holds(@network.edges, a, b, group.strength)
-        }
-      }
-    }
-  })
-    and every at in 0..nested.size {
-      any a in 0..@tree.parents.size {
-        any b in 0..@tree.parents.size { @is_last_shared(nested, at, a, b) }
-      }
-    }
-}
-
-// Any two nodes are in a group that has their strength.
-pub spec fn CutTree.has_every_group(self, nested: [NestedGroup]) -> Bool {
-  every a in 0..@tree.parents.size {
-    every b in 0..@tree.parents.size {
-      a == b or any at in 0..nested.size { @is_last_shared(nested, at, a, b) }
-    }
-  }
-}
-
-pub spec fn CutTree.is_last_shared(self, nested: [NestedGroup], at: Int, a: Int, b: Int) -> Bool {
-  0 <= at < nested.size
-    and has_member(nested, at, a)
-    and has_member(nested, at, b)
-    and is_strength(@network.edges, a, b, nested[at].strength)
 }

@@ -1,5 +1,25 @@
 part of weakcut
 
+// What the search claims of its links is enough for each to have just the capacity of its own cut.
+proof fn links_have_their_strengths(checked: Network, shape: Tree, strengths: [Int]) {
+  require shape.parents.size == checked.node_count(), strengths.size == shape.parents.size
+  require shape.parents.is_empty() or is_tree(shape.parents, root_of(shape.parents))
+  require every link, parent in shape.parents {
+    holds(checked.edges, link, parent, strengths[link])
+      and if link == parent {
+        strengths[link] == 0
+      } else {
+        has_cut(checked.edges, shape.parents, link, strengths[link])
+      }
+  }
+
+  claim every link, strength in strengths {
+    capacity_across(checked.edges, shape.side_below(link)) == strength
+  } by {
+    has_its_strength(checked, shape, link, strength)
+  }
+}
+
 // Removing a link leaves only one split, so that's the cut that the link was found with.
 proof fn has_its_strength(checked: Network, shape: Tree, link: Size, strength: Int) {
   require shape.parents.size == checked.node_count(), link < shape.parents.size
@@ -46,6 +66,23 @@ spec fn CutTree.are_links(self, listed: [Link]) -> Bool {
   }
 }
 
+proof fn links_give_every_strength(cuts: CutTree, listed: [Link]) {
+  require cuts.are_links(listed)
+  claim every at, link in listed { is_split_at(listed, at, cuts.tree.side_below(link.a)) }
+  claim every a in 0..cuts.node_count() {
+    every b in 0..cuts.node_count() {
+      every least: Int {
+        are_joined(listed, a, b, least) == holds(cuts.network.edges, a, b, least)
+      }
+    }
+  } by {
+    joined_if_holds(cuts, listed, a, b, least)
+
+    // The other way, any split between the two has a link across it, which is never overstated.
+    holds_if_joined(cuts, listed, a, b, least)
+  }
+}
+
 // Every link on the path between two nodes is a cut between them, so it has their strength or more.
 proof fn joined_if_holds(cuts: CutTree, listed: [Link], a: Int, b: Int, least: Int) {
   require cuts.are_links(listed), 0 <= a < cuts.node_count(), 0 <= b < cuts.node_count()
@@ -61,6 +98,20 @@ proof fn joined_if_holds(cuts: CutTree, listed: [Link], a: Int, b: Int, least: I
 proof fn holds_if_joined(cuts: CutTree, listed: [Link], a: Int, b: Int, least: Int) {
   require cuts.are_links(listed)
   claim if are_joined(listed, a, b, least) { holds(cuts.network.edges, a, b, least) }
+}
+
+// If every link has at least some strength, then so has every pair, by way of the root.
+proof fn all_pairs_hold(cuts: CutTree, least: Int) {
+  require every link, parent in cuts.tree.parents {
+    parent == link or cuts.strengths[link] >= least
+  }
+
+  claim every a in 0..cuts.node_count() {
+    every b in 0..cuts.node_count() { holds(cuts.network.edges, a, b, least) }
+  } by {
+    holds_to_root(cuts, a, least)
+    holds_to_root(cuts, b, least)
+  }
 }
 
 // If every link has at least some strength, then so has every node with the root.
@@ -148,6 +199,14 @@ spec fn weakest_between(cuts: CutTree, a: Int, b: Int) -> Int {
   if cuts.tree.parents[later] == earlier { return later }
   rest = weakest_between(cuts, cuts.tree.parents[later], earlier)
   if cuts.strengths[later] <= cuts.strengths[rest] { later } else { rest }
+}
+
+proof fn only_the_first_is_a_top(cuts: CutTree, nested: [NestedGroup]) {
+  require hierarchy.are_nested(nested), hierarchy.has_each_node_once(nested)
+  require cuts.are_groups(nested), cuts.has_every_group(nested)
+  claim every at, group in nested { (group.parent is none) == (at == 0) } by {
+    has_one_top(cuts, nested, at)
+  }
 }
 
 // A member of a group with no parent shares some group with a member of the first.
