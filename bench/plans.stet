@@ -21,7 +21,7 @@ fn main() {
     var rng = random.new(1)
     edges = metro_around(core, edit rng)
     tree = CutTree.new(site_count, edges)
-    offers = offers_on(edges, 100, rng)
+    offers = offers_on(edges, 100, edit rng)
     Console.print("{core.name}: {edges.size} edges")
     for multiple in [2, 50] {
       time("Two spurs", tree, site_count - 1, site_count - 2, offers, multiple)

@@ -24,8 +24,9 @@ check() { compare "$1$2" "$(work 2000 "$1" "$2")" "$(work 8000 "$1" "$2")"; }
 
 # The work of the call $4 for $1 nodes on $2 hubs, with prices from 1 to $3.
 plan_work() {
-  setup="edges = sites_on_two_hubs($1, $2, 2); offers = wiring.offers_on(edges, $3, random.new(1))"
-  cost "$setup; tree = weakcut.CutTree.new($1, edges); _ = tree.$4"
+  edges="edges = sites_on_two_hubs($1, $2, 2)"
+  offers="var rng = random.new(1); offers = wiring.offers_on(edges, $3, edit rng)"
+  cost "$edges; $offers; tree = weakcut.CutTree.new($1, edges); _ = tree.$4"
 }
 
 status=0

@@ -15,7 +15,7 @@ const hubs_limit = 10s
 fn check_metro(core: Core, a: Int, b: Int) {
   var rng = random.new(1)
   edges = metro_around(core, edit rng)
-  offers = offers_on(edges, 100, rng)
+  offers = offers_on(edges, 100, edit rng)
   tree = CutTree.new(site_count, edges)
   target = 50 * tree.strength(a, b)
 
@@ -32,8 +32,9 @@ fn check_metro(core: Core, a: Int, b: Int) {
 // Sites on hubs, with an offer at a price of 1 on each edge. It first checks that a budget of 0
 // leaves hub 0 and the one opposite at the strength that they have.
 fn checked_hubs(hub_count: Size, strength: Int) -> (CutTree, List<Offer>) {
+  var rng = random.new(1)
   edges = sites_on_two_hubs(site_count, hub_count, 1)
-  (tree, offers) = (CutTree.new(site_count, edges), offers_on(edges, 1, random.new(1)))
+  (tree, offers) = (CutTree.new(site_count, edges), offers_on(edges, 1, edit rng))
   nothing = timed("{hub_count} hubs, a budget of 0", hubs_limit, () => {
     tree.plan_for_budget(0, hub_count / 2, offers, 0)
   })
