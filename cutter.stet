@@ -1,4 +1,5 @@
 // Finds weakest cuts between pairs of nodes, and uses each to make the later ones quicker.
+// gusfield.stet says where this fits in a build.
 
 import ./districts { Districts }
 import ./flow { Flow, blocked_cut_is_within, is_within_degree, no_cuts_are_below }
@@ -68,7 +69,7 @@ fn Cutter.weakest_anywhere(edit self, source: Size, sink: Size) -> Parting {
   claim terminates
 
   first = @cut_by_flow(source, sink, 1, none)
-  if @has_reached(sink) { return first }
+  if shows_strength(@flow, @ties, sink) { return first }
   weaker(first, @cut_by_flow(source, sink, first.strength, none))
 }
 
@@ -86,14 +87,15 @@ fn Cutter.weakest_within(edit self, district: Size, source: Size, sink: Size) ->
   claim terminates
 
   first = @cut_by_flow(source, sink, @network.degrees[source], district)
-  if @has_reached(sink) { return first }
+  if shows_strength(@flow, @ties, sink) { return first }
   second = @cut_by_flow(sink, source, @network.degrees[sink], district)
   proof holds_within(@network, inside, source, sink, min(first.strength, second.strength))
   weaker(first, second)
 }
 
 // Sends all that it can from the source to the nodes that are tied to the sink at a threshold, and
-// to those outside the district, if there is one.
+// to those outside the district, if there is one. The cut that it finds needn't be a weakest one,
+// so it leaves the flow in `@flow`, for the caller to see where that ended.
 fn Cutter.cut_by_flow(
   edit self,
   source: Size,
@@ -132,16 +134,18 @@ fn Cutter.cut_by_flow(
   Parting { side, strength: @flow.value }
 }
 
-// Whether the flow ends only at nodes that are tied to the sink by as much as its value.
-fn Cutter.has_reached(self, sink: Size) -> Bool {
-  claim if result { holds(@network.edges, @flow.source, sink, @flow.value) }
+// Whether a flow shows that its source and the sink have at least its value as their strength. It
+// does if it ends only at nodes that are tied to the sink by that much.
+fn shows_strength(flow: Flow, ties: Ties, sink: Size) -> Bool {
+  proved require identical(ties.network, flow.network)
+  claim if result { holds(flow.network.edges, flow.source, sink, flow.value) }
   claim never panics
   claim terminates
 
   // A split either has all the flow's ends on the sink's side, or cuts one off from the sink.
-  proof no_cuts_are_below(@flow)
-  leader = @ties.leader(sink, @flow.value)
-  @flow.ends.all(end => @ties.leader(end, @flow.value) == leader)
+  proof no_cuts_are_below(flow)
+  leader = ties.leader(sink, flow.value)
+  flow.ends.all(end => ties.leader(end, flow.value) == leader)
 }
 
 fn weaker(take first: Parting, take second: Parting) -> Parting {

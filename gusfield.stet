@@ -1,6 +1,19 @@
-// Gusfield's way to build a Gomory-Hu tree, with one maximum flow for each node but the root. It
+// Gusfield's way to build a Gomory-Hu tree, with one weakest cut for each node but the root. It
 // starts from a star. Each node in turn is cut from its parent, and takes with it those of the
 // parent's links that lead to its side of the cut.
+//
+// A cut takes one or two maximum flows, and nearly all of a build's time goes on those. These
+// modules find them, and keep each one near its source:
+// - layout.stet renumbers the network, once, so that neighbors are near each other in memory. The
+//   others work on that copy, and each cut is put back in the caller's numbers here.
+// - cutter.stet finds each cut. It chooses where the flows may end, and adds what it learns to the
+//   ties and the districts.
+// - ties.stet knows which nodes earlier cuts have shown to hold together. A flow can end at any
+//   node that's tied to its sink strongly enough.
+// - districts.stet knows small sides of earlier cuts. A flow between two nodes of one can end at
+//   its border.
+// - search.stet finds each flow, in rounds, and the cut that blocks it.
+// - descent.stet adds many long paths between two rounds, where each round would find only a few.
 
 part proofs/gusfield
 

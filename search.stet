@@ -1,5 +1,12 @@
-// Finds a maximum flow by Dinic's algorithm. A search only touches the nodes that it reaches, so a
-// flow between close nodes costs little however large the network is.
+// Finds a maximum flow, and the cut that blocks it. gusfield.stet says where this fits in a build.
+//
+// It works in rounds, as Dinic's algorithm does. Each round gives levels to the nodes around both
+// ends of the flow until it finds a path, and then fills the paths that follow those levels. If it
+// had to go far, a Descent adds more paths before the next. Only a round can find that no path is
+// left, so a descent needn't find them all.
+//
+// A search only touches the nodes that it reaches, so a flow between close nodes costs little
+// however large the network is.
 
 part proofs/search
 
@@ -53,12 +60,13 @@ pub fn Search.new(network: Network) -> Search {
   }
 }
 
-// Adds to the flow until it's as large as a weakest cut between its source and the sink, and
-// returns the nodes on one side of that cut. That's the side that's found first, so it's the
-// smaller or not much larger.
+// Adds to the flow until a cut between its source and the sink is full, and returns the nodes on
+// one side of that cut. That's the side that's found first, so it's the smaller or not much larger.
 //
 // A path may end at any node that passes `is_sink`. The sink has to pass, and the source mustn't.
-// Another node may only pass if no cut below the source's degree separates it from the sink.
+// The cut never has more capacity than the flow's value. If only the sink passes, it's a weakest
+// cut. If others do, the flow may be larger than the pair's strength, and it's for the caller to
+// work out what that shows, as a Cutter does.
 pub fn Search.maximize(
   edit self,
   edit flow: Flow,

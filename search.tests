@@ -26,7 +26,7 @@ test "flow is turned back along an edge, even one whose room doesn't fit in an I
   expect flow.value == 3 and flow.carried[1] == -1
 }
 
-test "a flow can end at a node that's tied to the sink" {
+test "a flow can end at any node that passes for a sink" {
   network = Network.new(5, edges_of([(0, 1, 2), (0, 2, 9), (2, 3, 4), (1, 4, 20), (4, 3, 20)]))
   var search = Search.new(network), flow = Flow.new(network)
   side = search.maximize(edit flow, 3, node => node == 1 or node == 3)
