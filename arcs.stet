@@ -3,6 +3,11 @@
 import ./flow { Flow, end_of }
 import ./network { Edge, Network }
 
+// A node with more arcs than this is a hub. It's well above what a site on a grid or a map has,
+// since descents have to pass through those. At 8, a map takes over three times the work, and at
+// 4,000, sites on 30 hubs take twice as much.
+const hub_threshold = 64
+
 // An edge, as seen from one of its ends. `direction` is 1 from its node a, and -1 from its node b.
 pub data Arc { to: Size, edge: Size, capacity: Int, direction: Int }
 
@@ -54,7 +59,7 @@ pub fn Arcs.count_at(self, node: Size) -> Size {
 pub fn Arcs.is_hub(self, node: Size) -> Bool {
   proved require node < @network.node_count()
 
-  @count_at(node) > 64
+  @count_at(node) > hub_threshold
 }
 
 pub fn Arc.carried(self, flow: Flow) -> Int { flow.carried[@edge] * @direction }

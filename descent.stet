@@ -16,6 +16,15 @@ const slope = 3
 // How far above the edge of the surveyed area a node is raised before it's taken for a dead end.
 const headroom = 20 * slope
 
+// A survey may cover this many times the arcs of the round before it. It goes all the way from one
+// end, where a round's fronts meet in the middle, and it's wasted if it stops short of the source.
+// At 2, a map takes half as much work again.
+const survey_allowance = 8
+
+// The paths may take this many times that round's arcs in all. The limit is there so that a descent
+// ends, and is loose enough that raising it saves no work on a grid or a map.
+const paths_allowance = 16
+
 const unsurveyed = 0
 
 pub type Descent {
@@ -55,11 +64,11 @@ pub fn Descent.send(
   claim never panics
   claim terminates
 
-  if not @survey(arcs, flow, goal, 8 * effort) { return }
+  if not @survey(arcs, flow, goal, survey_allowance * effort) { return }
   var path = List<Arc>(), edges = List<Size>()
 
   // No one path is worth more work than another round of the search.
-  var work_left = 16 * effort, patience = effort
+  var work_left = paths_allowance * effort, patience = effort
   while work_left > 0 and patience > 0 {
     invariant @node_count() == (old self).node_count() and flow.value >= old flow.value
     invariant flow.source == old flow.source and identical(flow.network, old flow.network)

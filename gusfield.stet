@@ -98,12 +98,17 @@ fn best_connected_first(arcs: Arcs) -> List<Size> {
 
   // The keys are worked out first, since a sort isn't proved to ask only about its own items.
   var keyed = List.filled_by(arcs.network.node_count(), node => {
-    degree = arcs.network.degrees[node]
-    (Size(node), if arcs.is_hub(node) { -1 - degree } else { Int.max_value() - degree })
+    (Size(node), turn_key(arcs.is_hub(node), arcs.network.degrees[node]))
   })
 
   keyed.sort_by_int(((_, key)) => key)
   keyed.map(((node, _)) => node)
+}
+
+// This sorts as (not is_hub, -degree) would, but is one Int, which sorts faster. A degree can be
+// any Int from 0 up, so the hubs take all the negative keys and the other nodes take the rest.
+fn turn_key(is_hub: Bool, degree: Int) -> Int {
+  if is_hub { -1 - degree } else { Int.max_value() - degree }
 }
 
 // Records a weakest cut between a node and its parent, in time that depends only on the size of

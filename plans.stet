@@ -17,6 +17,11 @@ import ./upgrades {
   reaches, total_price,
 }
 
+// A budget's next guess adds up to this many times the strength that it's known to buy. That gets
+// from 1 to billions of bits per second in eight guesses, where doubling would take thirty, and
+// still keeps each guess in proportion to the answer.
+const guess_growth = 16
+
 pub data Plan {
   // The units of each offer, in the offers' order.
   bought: List<Int>,
@@ -102,9 +107,10 @@ pub fn for_budget(market: Market, a: Size, b: Size, current: Int, budget: Int) -
     decreases high - low
 
     // A flow far beyond the budget can take much longer. So a guess at most doubles the strength,
-    // and adds no more than a few times what the budget is known to buy.
+    // and adds no more than `guess_growth` times what the budget is known to buy.
     step = min((high - low - 1) / 2, low)
-    guess = low + 1 + if step / 16 > low - current { 16 * (low - current) } else { step }
+    gained = low - current
+    guess = low + 1 + if step / guess_growth > gained { guess_growth * gained } else { step }
     price = market.price_of(cheapest(market, costs, edit solver, a, b, guess))
     if price is some(total) and total <= budget { low = guess } else { high = guess - 1 }
   }

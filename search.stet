@@ -31,6 +31,15 @@ const from_source = 0
 const from_sink = 1
 const unreached = 0
 
+// A round of no more arcs than this is so cheap that a descent saves little. At ten times as many,
+// grids and maps take a quarter to a half more work.
+const small_round = 2000
+
+// A round's levels are thin if under one in this many of its arcs are at its fronts' last levels.
+// With no such test, descents among hubs can multiply the work by 70. At one in 16, grids and maps
+// miss descents that pay, and take a quarter more.
+const thinness = 4
+
 pub type Search {
   pub readonly arcs: Arcs,
   fronts: [Front; 2],
@@ -131,12 +140,12 @@ pub fn Search.maximize(
 fn Search.has_gone_far(self) -> Bool {
   claim never panics
 
-  if @arc_count() <= 2000 { return false }
+  if @arc_count() <= small_round { return false }
   var unfollowed = 0
   for front in @fronts {
     for node in front.nodes[front.next..] {
       unfollowed += @arcs.count_at(node)
-      if unfollowed >= @arc_count() / 4 { return false }
+      if unfollowed >= @arc_count() / thinness { return false }
     }
   }
 
