@@ -6,8 +6,17 @@ and the nested groups that hold together at each strength. For a pair that's too
 cheapest upgrade.
 
 ## Using it
-Add it to your project with `stet add PATH/TO/THIS/FOLDER net/weakcut`. Nodes are numbered from 0, and
-an edge is named by its position in your list.
+These commands make a project, and add the package to it:
+
+```sh
+stet new example tool empty
+cd example
+stet add PATH/TO/THIS/FOLDER net/weakcut
+```
+
+Save this program as src/main.stet, and run it with `stet run src/main.stet`. It prints what's in the
+comments beside its `print` calls. Nodes are numbered from 0, and an edge is named by its position in
+your list.
 
 ```stet
 import net/weakcut { CutTree, Edge, Offer }
@@ -41,6 +50,25 @@ fn main() {
 }
 ```
 
+## What you can rely on
+**The tree's answers are proved.** Every valid network gets its tree, and an invalid one is refused
+with a true reason. A strength is exactly the least capacity that separates its pair. Removing a cut's
+edges leaves no route between the pair, and their capacities add up to the strength. Two nodes share a
+group exactly when their strength meets the threshold.
+
+**Plans are checked on every call.** Any plan that you get is proved to give the strength that it
+states, at the lowest price. That rests on a check of the search's answer, and the call panics if the
+check fails. That the search always ends and passes it is only tested.
+
+**Speed is only tested.** Everyday networks of 100,000 nodes build in seconds, and plans for 20,000
+sites take seconds too. Some shapes take minutes, such as a long ring, and no call has a time limit.
+
+The rest of this page is the detail: [the calls](#the-calls), [cuts](#which-edges-a-cut-lists),
+[plans](#plans), [speed](#speed), [what's proved](#whats-proved) and
+[what's only tested](#whats-only-tested). NOTES.md has the finer rules, and AGENTS.md is a guide to the
+code.
+
+## The calls
 | Call | What it returns |
 |-|-|
 | `CutTree.new(node_count, edges)` | The tree. It fails if an edge has an unknown node or a negative capacity, or one node's capacities add up to more than an Int holds. |
@@ -48,7 +76,7 @@ fn main() {
 | `cut(a, b)` | A weakest cut between them: its `strength`, its `edges` (see below), and a `side` flag for each node, which is true on a's side. `cut(b, a)` is the same cut, with the flags reversed. It fails as `strength` does. |
 | `weakest_cut()` | The weakest cut of all, or none if there are fewer than two nodes. |
 | `groups(threshold)` | The groups whose members have at least that strength with each other, as `members` lists and each node's `group_of`. |
-| `hierarchy()` | The `groups` of every threshold at once, each with its strength, parent and subgroups. Its `members(group)` lists a group's nodes. |
+| `hierarchy()` | The `groups` of every threshold at once, each with its strength, parent and subgroups. Its `members(group)` lists a group's nodes, and panics if there's no such group. |
 | `links()` | The tree's own links, each with its two nodes and their strength. |
 | `plan_for_target(a, b, offers, target)` | The cheapest plan that gives the pair at least that strength. A target that's already met buys nothing. |
 | `plan_for_budget(a, b, offers, budget)` | The cheapest plan for the highest strength that the budget can buy. Money may be left over. |
@@ -75,8 +103,9 @@ want just the edges in service, use `cut.edges.filter(at => edges[at].capacity >
 An `Offer` either widens the edge at a position, or lays a new edge between two nodes. Any whole number
 of units up to its `limit` can be bought, each at its `price`. Offers are independent, even for the
 same edge. One from a node to itself is never bought. Among equally cheap plans, you get one with the
-fewest units in all. If plans still tie, which one you get can depend on the order of the pair. The
-tree doesn't change, so build a new one from the plan's edges.
+fewest units in all. If plans still tie, which one you get can depend on the order of the pair. A
+budget gets the very plan that its strength would get as a target. The tree doesn't change, so build a
+new one from the plan's edges.
 
 | A `Plan`'s field | What it holds |
 |-|-|
@@ -115,13 +144,17 @@ test/large_builds.stet:
 | Sites on a map, each linked to the seven or so nearby | 350,000 | 7 s | 0.1 µs |
 | One long chain of rings | 110,000 | 17 s | 30 µs |
 
+The grid at line rates, the map and the sites with two routers are each promised to build in 10 seconds
+or less on one core, at 100,000 nodes and however they're numbered.
+
 **Some networks take far longer.** The time can grow with the square or the cube of their size, and
-a build has no limit on it. These are the slow ones that are known:
+a build has no limit on it. These are the slow ones that are known, and they may stay slow:
 
 | Network | Nodes | To build |
 |-|-:|-:|
 | A chain | 20,000 | 6 s, and 23 s for twice as many |
-| A ring | 100,000 | 7 s |
+| A ring, with capacities from 1 to 100 | 100,000 | 7 s |
+| A ring, with a capacity of 10 on every edge | 20,000 | 11 s, and 281 s for five times as many |
 | Metro rings on a core that's a circle of 3,000 sites | 21,000 | 20 s, and 3 s for half as many |
 | A ring whose sites each have a thin edge to one hub | 2,000 | 16 s |
 | 300 hubs in a ring, with each site on two that are neighbors | 20,000 | 50 s |
@@ -139,10 +172,14 @@ edge and capacities in bits per second:
 | Multiplies it by 50 | up to 0.4 s | up to 1.5 s |
 
 Between two hubs, with 20,000 sites that hang directly from them and from up to 140 others, a target
-takes up to 1 s and a budget up to 5 s. Seconds are promised for 20,000 sites and up to 50,000 edges.
+takes up to 1 s and a budget up to 5 s.
+
+A plan for 20,000 sites and up to 50,000 edges is promised to take seconds at most, even with an offer
+on every edge and capacities in bits per second. The sites may be in a meshed core, metro rings and
+spurs, or hang directly from hubs. That promise leaves out the plans that are listed below.
 
 **Some plans take longer,** above all where they buy along very long routes, and they have no limit on
-their time either. These are the slow ones that are known:
+their time either. These are the slow ones that are known, and they may stay slow:
 
 | The plan | For a target | For a budget |
 |-|-:|-:|
@@ -150,11 +187,10 @@ their time either. These are the slow ones that are known:
 | Lights a chain of 20,000 dark edges | 8 s | 18 s |
 | Multiplies a strength by 50 across the ring of 300 hubs | 5 s | 12 s |
 | Multiplies a strength by 50 in a full mesh of 1,000 core sites, with 520,000 edges | 8 s | 38 s |
-| Chooses among 100,000 offers on one edge | | 2 s |
 
 ## What's proved
 A *split* is any way to put the nodes on two sides, and its capacity is that of the edges between them.
-splits.stet, links.stet and upgrades.stet have the definitions.
+terms.stet, splits.stet, links.stet and upgrades.stet have the definitions.
 - Every valid network gets its tree. `CutTree.new` ends without a panic, whatever the network's shape,
   and even with capacities at the limit of an Int.
 - A strength is exactly the least capacity of any split that separates the pair.
@@ -181,7 +217,7 @@ splits.stet, links.stet and upgrades.stet have the definitions.
 - Every question but a plan ends without a panic, unless it asks for the members of a group that isn't
   there, or for the hierarchy of more than 2^32 nodes.
 
-**What that leaves open about dark edges.** Removing a cut's edges needn't part its two sides
+**That leaves two things open about dark edges.** Removing a cut's edges needn't part its two sides
 completely, since dark edges that it doesn't list may still join them. So `side` doesn't say which nodes
 can still reach each other. And though each dark edge that's listed is needed, another choice of them
 may be shorter.
@@ -205,12 +241,13 @@ every plan and refusal that's returned:
 **Where the proofs stop.** They assume that memory doesn't run out, and say that a call ends but not
 how soon. They rely on the claims of Stet's std and graph libraries, which are proved separately.
 
-**Checked at run time too.** Each path that the search finds is checked against the capacities, and
+**Two things are checked at run time too.** Each path that the search finds is checked against the capacities, and
 each finished link against the capacity of its own cut. Unlike a plan's check, these are proved always to pass.
 
-**Only tested:** that the search for a plan ends without a panic and passes its check, that a budget
-gets the same one of several tied plans as its strength does, the wording of refusals, which of
-several faults is named, and the demo.
+## What's only tested
+It's only tested that the search for a plan ends without a panic and passes its check, and that a
+budget gets the same one of several tied plans as its strength does. So are the wording of refusals,
+which of several faults is named, and the demo.
 
 **Speed is only tested, and on a few shapes.** test/growth.sh checks that the work keeps in step with
 the number of sites: to build a network whose sites, of one router or several, hang from hubs, for a
@@ -222,5 +259,7 @@ The tests also try the rules above without the claims' definitions. They compare
 model that tries every split, and those of up to 500 nodes with plain flows, in six shapes and with
 capacities up to the limit of an Int. Small plans are compared with a model that tries every purchase.
 test/large.stet builds networks of 20,000 nodes.
-CI doesn't run the two checks in slow/. importer.sh adds the package to a new project and proves it
-there, and ten_seconds.stet holds grids, maps and routers to 10 s with other draws and numberings.
+
+CI doesn't run the two checks in slow/. importer.sh adds the package to a new project, and runs and
+proves the example above there. ten_seconds.stet holds grids, maps and routers to 10 s with other draws
+and numberings.
