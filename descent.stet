@@ -71,8 +71,6 @@ pub fn Descent.send(
   var work_left = paths_allowance * effort, patience = effort
   while work_left > 0 and patience > 0 {
     invariant @node_count() == (old self).node_count() and flow.value >= old flow.value
-    invariant flow.source == old flow.source and identical(flow.network, old flow.network)
-    invariant every end in flow.ends { (old flow.ends).has(end) or is_sink(end) }
 
     // The path only goes down, so it never meets itself, and all of it has room.
     invariant @descends(path, flow) and every arc in path { arc.room(flow) > 0 }

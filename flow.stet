@@ -127,6 +127,7 @@ pub proof fn no_cuts_are_below(flow: Flow) {
       capacity_across(flow.network.edges, side) >= flow.value
     }
   } by {
+    // This is the lemma above, for every split at once.
     if encloses(side, flow.source, flow.ends) { no_cut_is_below(flow, side) }
   }
 }

@@ -61,8 +61,10 @@ pub fn Market.new(network: Network, offers: [Offer]) -> Market fails OfferError 
 
   var edges = copy network.edges
   for at, offer in offers {
-    // The offers so far are valid, and each has its edge.
+    // Each offer so far has its edge.
     invariant has_offer_edges(network.edges, offers[..at], edges)
+
+    // A bad one would have been refused.
     invariant every done in offers[..at] {
       is_valid_offer(done, network.node_count(), network.edges)
     }

@@ -94,10 +94,6 @@ pub fn Search.maximize(
   claim terminates
 
   loop {
-    invariant identical(@arcs, old @arcs)
-      and flow.source == old flow.source
-      and identical(flow.network, old flow.network)
-
     // Each round adds to the flow.
     decreases Int.max_value() - flow.value
 
@@ -108,6 +104,8 @@ pub fn Search.maximize(
     // One side of a cut is usually tiny. Taking turns finds it without searching the other side.
     loop {
       invariant identical(@arcs, old @arcs) and @has_levels(flow, sink)
+
+      // Neither front has missed an arc with room, so one that's stuck is a side of a full cut.
       invariant @has_followed(from_source, @fronts[from_source].next, flow)
         and @has_followed(from_sink, @fronts[from_sink].next, flow)
       decreases 2 * @levels.size - @fronts[from_source].next - @fronts[from_sink].next

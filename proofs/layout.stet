@@ -53,6 +53,8 @@ proof fn stays_acceptable(original: Network, places: [Size], nodes: [Size], copi
   claim is_acceptable(places.size, copied)
 
   count = original.node_count()
+
+  // Each edge is still valid, whatever order they're in.
   permutation_all(
     copied,
     original.edges.map(edge => renumbered(edge, places)),
